@@ -1,0 +1,18 @@
+# Notes
+
+## Open questions
+- Can one relationship link the same two records twice, or a record to itself? SPEC.md doesn't say.
+  No finding depends on it, and the suggested populations are large enough to need neither.
+- Is a minimum above its own maximum an impossibility to report, or a typing mistake? It's refused
+  as a mistake, when the relationship is declared.
+- Is "no maximum" a limit that can go unreached? It's reported as one when every record is held to
+  its minimum, since the model then promises room that isn't there.
+
+## Rules that must always hold
+1. If I'm told that a type must be empty, no finite data that obeys my model has a record of it.
+2. If I'm told that a limit can't be reached, no finite data that obeys my model reaches it.
+3. Every impossibility comes with a chain of limits that I declared, and its arithmetic is exact.
+4. Suggested populations are whole numbers that I can really link up within every bound.
+5. Nothing is missed: each type is either reported as empty or given records, and each of its limits
+   that isn't reported can be reached.
+6. An optional relationship never forces its target type to have records.
