@@ -1,0 +1,107 @@
+// The record types and counted relationships that a caller declares.
+
+// How many links one record may have in one relationship.
+pub type Bounds = exactly(Int) | at_least(Int) | at_most(Int) | between(Int, Int) | any_number
+
+pub fn Bounds.min(self) -> Int {
+  match self {
+    :exactly(count) | :at_least(count) | :between(count, _) => count
+    :at_most(_) | :any_number => 0
+  }
+}
+
+// Returns none if there's no maximum.
+pub fn Bounds.max(self) -> Int? {
+  match self {
+    :exactly(count) | :at_most(count) | :between(_, count) => count
+    :at_least(_) | :any_number => none
+  }
+}
+
+// Whether some number of links is within these bounds, and neither bound is negative.
+pub fn Bounds.is_valid(self) -> Bool { 0 <= @min() <= (@max() else @min()) }
+
+// One side of a relationship. `Side { each: "Team", has: :at_least(3) }` says that each team is
+// linked to at least three records of the other side's type.
+pub data Side { each: Text, has: Bounds }
+
+// Which side of a relationship is meant. A type's name can't say, since both sides may have the
+// same.
+pub type End = first | second
+
+pub fn End.other(self) -> End {
+  match self {
+    :first => :second
+    :second => :first
+  }
+}
+
+pub data Relationship { first: Side, second: Side }
+
+pub fn Relationship.side(self, end: End) -> read Side {
+  match end {
+    :first => @first
+    :second => @second
+  }
+}
+
+pub type ModelError =
+  | duplicate_type(Text)
+  | duplicate_relationship(Text)
+  | unknown_type(Text)
+  | invalid_bounds(Side)
+
+ModelError is Shown {
+  fn text(self) -> Text {
+    match self {
+      :duplicate_type(name) => "the record type {name} is declared twice"
+      :duplicate_relationship(name) => "the relationship {name} is declared twice"
+      :unknown_type(name) => "the record type {name} isn't declared"
+      :invalid_bounds(side) => "the bounds on each {side.each} are negative or in the wrong order"
+    }
+  }
+}
+
+// Record types and relationships, both in the order that they were declared.
+pub type Model {
+  pub readonly types: Set<Text>,
+  pub readonly relationships: Map<Text, Relationship>,
+}
+  claim every _, relationship in @relationships {
+    is_valid_side(@types, relationship.first) and is_valid_side(@types, relationship.second)
+  }
+
+pub spec fn is_valid_side(types: Set<Text>, side: Side) -> Bool {
+  types.has(side.each) and side.has.is_valid()
+}
+
+// Types have to be declared, because a misspelled name would otherwise hide a cycle.
+pub fn Model.new(type_names: [Text]) -> Model fails ModelError {
+  var types = Set<Text>()
+  for name in type_names {
+    if types.has(name) { fail :duplicate_type(name) }
+    types.add(name)
+  }
+
+  Model { types, relationships: Map() }
+}
+
+// Declares a relationship. If it's refused, the model stays as it was.
+pub fn Model.relate(edit self, name: Str, first: Side, second: Side) fails ModelError {
+  claim succeeds
+    == (not (old @relationships).has(name)
+      and is_valid_side(@types, first)
+      and is_valid_side(@types, second))
+  claim if succeeds { @relationships.get(name) == Relationship { first, second } }
+  claim if fails { identical(self, old self) }
+
+  if @relationships.has(name) { fail :duplicate_relationship(name) }
+  @check_side(first)
+  @check_side(second)
+  @relationships[name] = Relationship { first, second }
+}
+
+fn Model.check_side(self, side: Side) fails ModelError {
+  if not @types.has(side.each) { fail :unknown_type(side.each) }
+  if not side.has.is_valid() { fail :invalid_bounds(side) }
+}
