@@ -3,6 +3,7 @@
 
 pub module
 
+import ./internal/chain as chains
 import ./internal/model as models
 
 pub type Model = models.Model
@@ -11,3 +12,5 @@ pub type Relationship = models.Relationship
 pub type Side = models.Side
 pub type Bounds = models.Bounds
 pub type End = models.End
+pub type Step = chains.Step
+pub type Chain = chains.Chain
