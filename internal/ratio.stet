@@ -1,0 +1,40 @@
+// Exact positive fractions. A product along a long chain soon outgrows any fixed size of number.
+
+import big { Nat }
+
+// Always in lowest terms.
+pub type Ratio { pub readonly numerator: Nat, pub readonly denominator: Nat }
+
+pub fn Ratio.new(numerator: Int, denominator: Int) -> Ratio {
+  require numerator >= 1, denominator >= 1
+
+  common = numerator.gcd(denominator)
+  Ratio { numerator: nat(numerator / common), denominator: nat(denominator / common) }
+}
+
+// Canceling crosswise first keeps this linear when one of the two is small.
+pub fn Ratio.mul(self, other: Ratio) -> Ratio {
+  (own_top, other_bottom) = canceled(@numerator, other.denominator)
+  (other_top, own_bottom) = canceled(other.numerator, @denominator)
+  Ratio { numerator: own_top.mul(other_top), denominator: own_bottom.mul(other_bottom) }
+}
+
+pub fn Ratio.exceeds(self, other: Ratio) -> Bool {
+  @numerator.mul(other.denominator).compare(other.numerator.mul(@denominator)) > 0
+}
+
+pub fn nat(count: Int) -> Nat {
+  require count >= 0
+
+  Nat.from_u64(u64(count))
+}
+
+fn canceled(a: Nat, b: Nat) -> (Nat, Nat) {
+  common = a.gcd(b)
+  (ceil_div(a, common), ceil_div(b, common))
+}
+
+pub fn ceil_div(dividend: Nat, divisor: Nat) -> Nat {
+  division = dividend.div_rem(divisor) else panic("only positive numbers are divided by")
+  if division.remainder.is_zero() { division.quotient } else { division.quotient.add(nat(1)) }
+}

@@ -1,0 +1,61 @@
+// Models for the tests.
+
+import random
+import ./model { Bounds, Model, Side }
+
+// Builds a model from rows of a relationship's name and its two sides, declaring types as they
+// appear.
+pub fn model_of(rows: [(Str, Str, Bounds, Str, Bounds)]) -> Model {
+  var types = List<Text>()
+  for (_, first, _, second, _) in rows {
+    types.push_unique(first)
+    types.push_unique(second)
+  }
+
+  var model = Model(types)
+  for (name, first, first_has, second, second_has) in rows {
+    model.relate(name, Side { each: first, has: first_has }, Side { each: second, has: second_has })
+  }
+
+  model
+}
+
+// The model in SPEC.md, whose teams have at least 3 members.
+pub fn teams(team_size: Bounds) -> Model {
+  model_of([
+    ("membership", "Team", team_size, "Person", :exactly(1)),
+    ("leadership", "Person", :exactly(1), "Team", :exactly(1)),
+  ])
+}
+
+// Bounds picked blindly make nearly every model impossible. So most of these are picked around
+// hidden populations, often touching them, which gives many cycles that are tight or nearly so.
+pub fn random_model(seed: Int, max_types: Int) -> Model {
+  var rng = random.new(seed)
+  type_count = 1 + rng.below(max_types)
+  hidden = List.filled_by(type_count, _ => 1 + rng.below(4))
+  var model = Model(List.filled_by(type_count, number => "T{number}"))
+  for number in 0..rng.below(2 * type_count + 2) {
+    first = rng.below(type_count)
+    second = rng.below(type_count)
+    links = hidden[first] * hidden[second] / hidden[first].gcd(hidden[second]) * (1 + rng.below(2))
+    model.relate(
+      "r{number}",
+      Side { each: "T{first}", has: bounds_near(links / hidden[first], edit rng) },
+      Side { each: "T{second}", has: bounds_near(links / hidden[second], edit rng) },
+    )
+  }
+
+  model
+}
+
+fn bounds_near(fitting: Int, edit rng: random.Rng) -> Bounds {
+  count = if rng.below(10) == 0 { rng.below(5) } else { fitting }
+  match rng.below(8) {
+    0 | 1 => :exactly(count)
+    2 => :at_least(count)
+    3 => :at_most(count)
+    4 => :any_number
+    else => :between(max(count - rng.below(2), 0), count + rng.below(2))
+  }
+}
