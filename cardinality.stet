@@ -3,8 +3,11 @@
 
 pub module
 
+import ./internal/balance { Balance }
 import ./internal/chain as chains
+import ./internal/empty_types { find_empty_types }
 import ./internal/model as models
+import ./internal/network { Network }
 
 pub type Model = models.Model
 pub type ModelError = models.ModelError
@@ -14,3 +17,26 @@ pub type Bounds = models.Bounds
 pub type End = models.End
 pub type Step = chains.Step
 pub type Chain = chains.Chain
+pub type EmptyType = empty_types.EmptyType
+
+pub data Report {
+  // The types that have no records in any finite data, in the order that they were declared.
+  empty_types: List<EmptyType>,
+}
+
+// Whether some finite data has records of every type.
+pub fn Report.is_satisfiable(self) -> Bool { @empty_types.is_empty() }
+
+pub fn analyze(model: Model) -> Report {
+  claim every empty in result.empty_types { empty.follows_from(model) }
+
+  network = Network.of(model)
+  balance = Balance.of(network)
+  why_empty = find_empty_types(network, balance)
+  report = Report { empty_types: why_empty.filter_map(entry => entry) }
+  if not report.empty_types.all(empty => empty.follows_from(model)) {
+    panic("a type was found empty for a reason that doesn't hold")
+  }
+
+  report
+}

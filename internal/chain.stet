@@ -87,10 +87,10 @@ pub fn Chain.finish(self) -> Str { @steps[@steps.size - 1].to }
 
 pub fn Chain.is_cycle(self) -> Bool { @start() == @finish() }
 
-// Whether the chain leaves no room for a record of its first type. Either it's a cycle that makes
-// that type outnumber itself, or it has a maximum of 0.
+// Whether the chain leaves no room for a record of any type that one of its steps starts from.
+// Either it's a cycle that makes those types outnumber themselves, or it ends in a maximum of 0.
 pub fn Chain.is_contradiction(self) -> Bool {
-  @min_product.compare(@max_product) > 0 and (@is_cycle() or @max_product.is_zero())
+  (@is_cycle() and @min_product.compare(@max_product) > 0) or @steps[@steps.size - 1].max == 0
 }
 
 // Whether the chain is a cycle that only closes if every step's inequality is an equality.

@@ -11,10 +11,11 @@ test "a cycle is a contradiction, tight or neither, as its products compare" {
   expect chain.is_contradiction() == is_contradiction and chain.is_tight() == is_tight
 }
 
-test "a chain that isn't a cycle is only a contradiction if it has a maximum of 0" {
+test "a chain that isn't a cycle is only a contradiction if it ends in a maximum of 0" {
   expect not Chain([step("A", 3, "B", 1)]).is_contradiction()
   expect not Chain([step("A", 1, "B", 1)]).is_tight()
   expect Chain([step("A", 1, "B", 0)]).is_contradiction()
+  expect not Chain([step("A", 1, "B", 0), step("B", 1, "C", 1)]).is_contradiction()
 }
 
 test "products that no float or Int could tell apart are compared exactly" {

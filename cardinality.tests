@@ -1,0 +1,76 @@
+import ./internal/samples { model_of, teams }
+
+fn empty_names(model: Model) -> List<Text> { analyze(model).empty_types.map(empty => empty.name) }
+
+test "teams of three can't all be led by their own members" {
+  report = analyze(teams(:at_least(3)))
+  expect not report.is_satisfiable()
+  expect report.empty_types.map(empty => empty.name) == ["Team", "Person"]
+  for empty in report.empty_types {
+    chain = empty.contradiction
+    expect empty.path.is_empty()
+    expect chain.steps.map(step => step.relationship) == ["membership", "leadership"]
+    expect "{chain.min_product} > {chain.max_product}" == "3 > 1"
+  }
+}
+
+test "a model with nothing in it is satisfiable" { expect analyze(Model([])).is_satisfiable() }
+
+test "emptiness spreads to the types that need an empty one, and no further" {
+  model = model_of([
+    ("parenthood", "Person", :exactly(2), "Person", :at_most(1)),
+    ("holder", "Badge", :exactly(1), "Person", :any_number),
+    ("scanned", "Scan", :at_least(1), "Badge", :any_number),
+    ("home", "Person", :exactly(1), "City", :any_number),
+    ("visitor", "Museum", :at_most(9), "Person", :at_least(1)),
+  ])
+
+  expect empty_names(model) == ["Person", "Badge", "Scan"]
+  scan = analyze(model).empty_types[2]
+  expect scan.path.map(step => step.relationship) == ["scanned", "holder"]
+}
+
+test "a type that needs links which the other side forbids is empty" {
+  expect empty_names(model_of([("ban", "A", :at_least(1), "B", :exactly(0))])) == ["A"]
+}
+
+test "a cycle is harmless once any of its maximums is lifted or its minimums made optional" {
+  (leads, leaders): (Bounds, Bounds) = each((:exactly(1), :at_least(1)), (:at_most(1), :exactly(1)))
+  model = model_of([
+    ("membership", "Team", :at_least(3), "Person", :exactly(1)),
+    ("leadership", "Person", leads, "Team", leaders),
+  ])
+
+  expect analyze(model).is_satisfiable()
+}
+
+test "a cycle that's off by one part in 10^37 is found" {
+  n = Int.max_value() - 1
+  model = model_of([
+    ("there", "A", :at_least(n), "B", :at_most(n - 1)),
+    ("back", "B", :at_least(n), "A", :at_most(n + 1)),
+  ])
+
+  expect empty_names(model) == ["A", "B"]
+}
+
+test "an explanation with any part wrong is rejected" {
+  model = model_of([
+    ("parenthood", "Person", :exactly(2), "Person", :at_most(1)),
+    ("holder", "Badge", :exactly(1), "Person", :at_most(5)),
+    ("scanned", "Scan", :at_least(1), "Badge", :any_number),
+  ])
+
+  scan = analyze(model).empty_types[2]
+  forged = each(
+    EmptyType { ..scan, name: "Badge" },
+    EmptyType { ..scan, path: [] },
+    EmptyType { ..scan, path: [scan.path[0]] },
+    EmptyType { ..scan, path: [scan.path[0], scan.contradiction.steps[0]] },
+    EmptyType { ..scan, path: [Frozen.of(Step { ..scan.path[0].value, to: "Person" })] },
+    EmptyType { ..scan, path: [scan.path[0]], contradiction: Frozen.of(Chain([scan.path[1]])) },
+    EmptyType { ..scan, contradiction: analyze(teams(:at_least(3))).empty_types[0].contradiction },
+  )
+
+  expect not forged.follows_from(model)
+}
