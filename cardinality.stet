@@ -8,6 +8,7 @@ import ./internal/chain as chains
 import ./internal/empty_types { find_empty_types }
 import ./internal/model as models
 import ./internal/network { Network }
+import ./internal/unreachable_limits { find_unreachable_limits }
 
 pub type Model = models.Model
 pub type ModelError = models.ModelError
@@ -18,10 +19,15 @@ pub type End = models.End
 pub type Step = chains.Step
 pub type Chain = chains.Chain
 pub type EmptyType = empty_types.EmptyType
+pub type UnreachableLimit = unreachable_limits.UnreachableLimit
+pub type Limit = unreachable_limits.Limit
+pub type Cause = unreachable_limits.Cause
 
 pub data Report {
   // The types that have no records in any finite data, in the order that they were declared.
   empty_types: List<EmptyType>,
+  // The limits that no record of the other types can reach, in the order that they were declared.
+  unreachable_limits: List<UnreachableLimit>,
 }
 
 // Whether some finite data has records of every type.
@@ -29,13 +35,22 @@ pub fn Report.is_satisfiable(self) -> Bool { @empty_types.is_empty() }
 
 pub fn analyze(model: Model) -> Report {
   claim every empty in result.empty_types { empty.follows_from(model) }
+  claim every limit in result.unreachable_limits { limit.follows_from(model) }
 
   network = Network.of(model)
   balance = Balance.of(network)
   why_empty = find_empty_types(network, balance)
-  report = Report { empty_types: why_empty.filter_map(entry => entry) }
+  report = Report {
+    empty_types: why_empty.filter_map(entry => entry),
+    unreachable_limits: find_unreachable_limits(model, network, balance, why_empty),
+  }
+
   if not report.empty_types.all(empty => empty.follows_from(model)) {
     panic("a type was found empty for a reason that doesn't hold")
+  }
+
+  if not report.unreachable_limits.all(limit => limit.follows_from(model)) {
+    panic("a limit was found unreachable for a reason that doesn't hold")
   }
 
   report

@@ -74,3 +74,83 @@ test "an explanation with any part wrong is rejected" {
 
   expect not forged.follows_from(model)
 }
+
+fn limits_of(model: Model) -> List<Text> {
+  analyze(model).unreachable_limits.map(found => {
+    "{found.relationship} {found.end.name} {found.limit.name} {found.forced_count}"
+  })
+}
+
+test "if everyone leads a team, no team has a second member" {
+  model = teams(each(:between(1, 5), :at_least(1)))
+  expect analyze(model).is_satisfiable()
+  expect limits_of(model) == ["membership first maximum 1"]
+}
+
+test "a tight cycle holds one side to its minimum and the other to its maximum" {
+  model = model_of([("mentoring", "Person", :between(2, 4), "Person", :at_most(2))])
+  expect limits_of(model) == ["mentoring first maximum 2", "mentoring second minimum 2"]
+}
+
+test "ratios of 2/3, 3/5 and 5/2 are tight, and a little slack frees every limit" {
+  last_max = each(2, 3)
+  model = model_of([
+    ("ab", "A", :between(2, 9), "B", :exactly(3)),
+    ("bc", "B", :exactly(3), "C", :between(1, 5)),
+    ("ca", "C", :exactly(5), "A", :between(2, last_max)),
+  ])
+
+  expected: List<Text> = if last_max == 2 {
+    ["ab first maximum 2", "bc second minimum 5"]
+  } else {
+    []
+  }
+
+  expect limits_of(model) == expected
+}
+
+test "an optional relationship to an empty type goes unused, and its own type keeps its records" {
+  model = model_of([
+    ("parenthood", "Person", :exactly(2), "Person", :at_most(1)),
+    ("driver", "Car", :at_most(1), "Person", :at_most(3)),
+  ])
+
+  expect empty_names(model) == ["Person"]
+  expect limits_of(model) == ["driver first maximum 0"]
+}
+
+test "a relationship that one side forbids goes unused on the other" {
+  model = model_of([("ban", "A", :exactly(0), "B", :any_number)])
+  expect analyze(model).is_satisfiable()
+  expect limits_of(model) == ["ban second maximum 0"]
+}
+
+test "an unreachable limit with any part wrong is rejected" {
+  model = model_of([
+    ("mentoring", "Person", :between(2, 4), "Person", :at_most(2)),
+    ("advising", "Person", :between(2, 4), "Person", :at_most(3)),
+    ("parenthood", "Robot", :exactly(2), "Robot", :at_most(1)),
+    ("owner", "Person", :at_most(1), "Car", :at_most(1)),
+  ])
+
+  report = analyze(model)
+  real = report.unreachable_limits[0]
+  advising = Frozen.of(Step.across("advising", model.relationships["advising"], :first))
+  owner = model.relationships["owner"]
+  unused = UnreachableLimit { ..real, relationship: "owner", side: owner.first, forced_count: 0 }
+  forged = each(
+    UnreachableLimit { ..real, relationship: "advising" },
+    UnreachableLimit {
+      ..real,
+      relationship: "advising",
+      cause: :tight_cycle(Frozen.of(Chain([advising]))),
+    },
+    UnreachableLimit { ..real, end: :second },
+    UnreachableLimit { ..real, forced_count: 3 },
+    UnreachableLimit { ..real, limit: :minimum, forced_count: 4 },
+    UnreachableLimit { ..unused, cause: :other_type_is_empty(report.empty_types[0]) },
+    UnreachableLimit { ..unused, cause: :other_side_allows_none(owner.second) },
+  )
+
+  expect not forged.follows_from(model)
+}

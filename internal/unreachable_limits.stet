@@ -1,0 +1,143 @@
+// The minimums and maximums that no record can ever have, and why.
+
+import graph { Components, Graph }
+import ./balance { Balance }
+import ./chain { Chain }
+import ./empty_types { EmptyType }
+import ./model { End, Model, Side }
+import ./network { Arc, Network, number_of }
+
+pub type Limit = minimum | maximum
+
+pub type Cause =
+  // The relationship is on a cycle whose ratios multiply to exactly 1. One link more than a step's
+  // minimum, or one fewer than its maximum, would make the cycle a contradiction.
+  | tight_cycle(Frozen<Chain>)
+  // There's nothing to link to.
+  | other_type_is_empty(EmptyType)
+  // This is the relationship's other side, whose maximum is 0.
+  | other_side_allows_none(Side)
+
+// Every record on this side of the relationship has `forced_count` links, so none reaches `limit`.
+// A side with no maximum counts as not reaching it.
+pub data UnreachableLimit {
+  relationship: Text,
+  end: End,
+  side: Side,
+  limit: Limit,
+  forced_count: Int,
+  cause: Cause,
+}
+
+// Checks the explanation against the model alone, without trusting the search that found it.
+pub fn UnreachableLimit.follows_from(self, model: Model) -> Bool {
+  relationship = model.relationships.get(@relationship) else return false
+  other_side = relationship.side(@end.other())
+  if @side != relationship.side(@end) or @side.has.max() == @side.has.min() { return false }
+
+  // A step holds the side that it leaves to its minimum, and the one it enters to its maximum.
+  (held_at, step_end) = match @limit {
+    :maximum => (some(@side.has.min()), @end)
+    :minimum => (@side.has.max(), @end.other())
+  }
+
+  held_at == @forced_count and match @cause {
+    :tight_cycle(cycle) => cycle.is_tight()
+      and cycle.is_declared_in(model)
+      and cycle.steps.any(step => step.relationship == @relationship and step.end == step_end)
+    :other_type_is_empty(empty) =>
+      @forced_count == 0 and empty.name == other_side.each and empty.follows_from(model)
+    :other_side_allows_none(side) =>
+      @forced_count == 0 and side == other_side and side.has.max() == 0
+  }
+}
+
+// The limits of a type that's empty are left out, since they'd only repeat that it is.
+pub fn find_unreachable_limits(
+  model: Model,
+  network: Network,
+  balance: Balance,
+  why_empty: [EmptyType?],
+) -> List<UnreachableLimit> {
+  var cycles = TightCycles.of(network, balance, why_empty)
+  var found = List<UnreachableLimit>()
+  for name, relationship in model.relationships {
+    for end in End.all {
+      side = relationship.side(end)
+      other_side = relationship.side(end.other())
+      if why_empty[number_of(model, side.each)] is not none { continue }
+      if side.has.max() == side.has.min() { continue }
+
+      (limit, forced_count, cause): (Limit, Int, Cause) = if other_side.has.max() == 0 {
+        (:maximum, 0, :other_side_allows_none(other_side))
+      } else if why_empty[number_of(model, other_side.each)] is some(empty) {
+        (:maximum, 0, :other_type_is_empty(empty))
+      } else if cycles.through(network, name, end) is some(cycle) {
+        (:maximum, side.has.min(), :tight_cycle(cycle))
+      } else if side.has.max() is some(max)
+          and cycles.through(network, name, end.other()) is some(cycle) {
+        (:minimum, max, :tight_cycle(cycle))
+      } else {
+        continue
+      }
+
+      found.push(UnreachableLimit { relationship: name, end, side, limit, forced_count, cause })
+    }
+  }
+
+  found
+}
+
+// An arc is tight if the weights meet its ratio exactly. Since they satisfy every ratio, a cycle's
+// product is 1 just when all of its arcs are tight.
+type TightCycles {
+  tight: Graph,
+  // The tight arcs that lie on a cycle of them, by relationship and end, and by the types they
+  // join.
+  arc_across: Map<(Text, End), Size>,
+  arc_between: Map<(Int, Int), Size>,
+  // By arc number. Arcs share the cycles that were already found, or a ring would be built once for
+  // each of its arcs.
+  known: List<Frozen<Chain>?>,
+}
+
+fn TightCycles.of(network: Network, balance: Balance, why_empty: [EmptyType?]) -> TightCycles {
+  tight = network.graph_where(arc => why_empty[arc.from] is none and is_tight(arc, balance))
+  labels = tight.strongly_connected_components().labels
+  var arc_across = Map<(Text, End), Size>(), arc_between = Map<(Int, Int), Size>()
+  for number, arc in network.arcs {
+    if labels[arc.from] == labels[arc.to] and is_tight(arc, balance) {
+      arc_across[(arc.step.relationship, arc.step.end)] = number
+      arc_between[(arc.from, arc.to)] = number
+    }
+  }
+
+  TightCycles { tight, arc_across, arc_between, known: List.filled(network.arcs.size, none) }
+}
+
+fn is_tight(arc: Arc, balance: Balance) -> Bool {
+  balance.groups.labels[arc.from] == balance.groups.labels[arc.to]
+    and arc.ratio is some(ratio)
+    and balance.weights[arc.from].mul(ratio) == balance.weights[arc.to]
+}
+
+// Returns a tight cycle that crosses a relationship from the given end, if there is one.
+fn TightCycles.through(edit self, network: Network, relationship: Str, end: End) -> Frozen<Chain>? {
+  first = try @arc_across.get((relationship, end))
+  if @known[first] is some(cycle) { return cycle }
+
+  arc = network.arcs[first]
+  var numbers: List<Size> = [first]
+  if arc.to != arc.from {
+    way_back = @tight.shortest_path(arc.to, node => node == arc.from)
+      else panic("the arc's ends are in one component")
+    for at in 1..way_back.size { numbers.push(@arc_between[(way_back[at - 1], way_back[at])]) }
+  }
+
+  cycle = network.chain(numbers)
+  for number in numbers {
+    if @known[number] is none { @known[number] = cycle }
+  }
+
+  cycle
+}
