@@ -8,6 +8,8 @@ import ./internal/chain as chains
 import ./internal/empty_types { find_empty_types }
 import ./internal/model as models
 import ./internal/network { Network }
+import ./internal/populations { satisfy_bounds }
+import ./internal/sizing { suggest }
 import ./internal/unreachable_limits { find_unreachable_limits }
 
 pub type Model = models.Model
@@ -22,12 +24,15 @@ pub type EmptyType = empty_types.EmptyType
 pub type UnreachableLimit = unreachable_limits.UnreachableLimit
 pub type Limit = unreachable_limits.Limit
 pub type Cause = unreachable_limits.Cause
+pub type Populations = populations.Populations
 
 pub data Report {
   // The types that have no records in any finite data, in the order that they were declared.
   empty_types: List<EmptyType>,
   // The limits that no record of the other types can reach, in the order that they were declared.
   unreachable_limits: List<UnreachableLimit>,
+  // Workable sizes, in which every type but the empty ones has records.
+  populations: Populations,
 }
 
 // Whether some finite data has records of every type.
@@ -36,6 +41,10 @@ pub fn Report.is_satisfiable(self) -> Bool { @empty_types.is_empty() }
 pub fn analyze(model: Model) -> Report {
   claim every empty in result.empty_types { empty.follows_from(model) }
   claim every limit in result.unreachable_limits { limit.follows_from(model) }
+  claim satisfy_bounds(result.populations, model)
+  claim every name in model.types {
+    result.populations.has_records(name) or result.empty_types.any(empty => empty.name == name)
+  }
 
   network = Network.of(model)
   balance = Balance.of(network)
@@ -43,6 +52,7 @@ pub fn analyze(model: Model) -> Report {
   report = Report {
     empty_types: why_empty.filter_map(entry => entry),
     unreachable_limits: find_unreachable_limits(model, network, balance, why_empty),
+    populations: suggest(model, network, balance, why_empty.map(entry => entry is none)),
   }
 
   if not report.empty_types.all(empty => empty.follows_from(model)) {
@@ -51,6 +61,13 @@ pub fn analyze(model: Model) -> Report {
 
   if not report.unreachable_limits.all(limit => limit.follows_from(model)) {
     panic("a limit was found unreachable for a reason that doesn't hold")
+  }
+
+  if not report.populations.fit(model) { panic("the suggested populations break a bound") }
+
+  empty_names = Set.of(report.empty_types.map(empty => empty.name))
+  if not model.types.all(name => report.populations.has_records(name) or empty_names.has(name)) {
+    panic("a type was left without records for no reason")
   }
 
   report

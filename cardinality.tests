@@ -154,3 +154,61 @@ test "an unreachable limit with any part wrong is rejected" {
 
   expect not forged.follows_from(model)
 }
+
+fn sizes(populations: Populations) -> Text {
+  records = populations.records.map((name, count) => "{name}={count}")
+  links = populations.links.map((name, count) => "{name}={count}")
+  (records + links).join(" ")
+}
+
+test "once leading is optional, one team of three works" {
+  model = model_of([
+    ("membership", "Team", :at_least(3), "Person", :exactly(1)),
+    ("leadership", "Person", :at_most(1), "Team", :exactly(1)),
+  ])
+
+  suggested = analyze(model).populations
+  expect sizes(suggested) == "Team=1 Person=3 membership=3 leadership=1"
+  expect suggested.are_smallest
+}
+
+test "there are enough records for each to have different partners, other than itself" {
+  model = model_of([
+    ("enrollment", "Student", :at_least(4), "Course", :at_least(10)),
+    ("review", "Tutor", :exactly(2), "Tutor", :any_number),
+  ])
+
+  expect sizes(analyze(model).populations) == "Student=10 Course=4 Tutor=3 enrollment=40 review=6"
+}
+
+test "exact ratios are met by whole numbers" {
+  model = model_of([
+    ("ab", "A", :exactly(2), "B", :exactly(3)),
+    ("bc", "B", :exactly(5), "C", :exactly(7)),
+  ])
+
+  expect sizes(analyze(model).populations) == "A=21 B=14 C=10 ab=42 bc=70"
+}
+
+test "populations can outgrow an Int" {
+  model = model_of([
+    ("ab", "A", :exactly(1_000_000_000_000), "B", :exactly(1)),
+    ("bc", "B", :exactly(1_000_000_000_000), "C", :exactly(1)),
+  ])
+
+  expect "{analyze(model).populations.records["C"]}" == "1" + "0".repeat(24)
+}
+
+test "a group that would take too long to settle gets a multiple of its exact weights" {
+  model = model_of([
+    ("ab", "A", :exactly(1_000_003), "B", :exactly(1_000_033)),
+    ("bc", "B", :exactly(1_000_037), "C", :exactly(1_000_039)),
+    ("needed", "Z", :at_least(2_000_000_000_000), "A", :any_number),
+    ("needs", "C", :exactly(2), "D", :at_most(1)),
+  ])
+
+  suggested = analyze(model).populations
+  expect not suggested.are_smallest
+  expect "{suggested.records["A"]}" == "{2 * 1_000_033 * 1_000_039}"
+  expect "{suggested.records["D"]}" == "{4 * 1_000_003 * 1_000_037}"
+}

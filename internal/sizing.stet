@@ -1,0 +1,115 @@
+// Works out whole-number populations.
+//
+// Every limit only pushes a population up, so raising each to what the others demand arrives at the
+// smallest solution. That can take exponentially long, as finding the smallest is NP-hard. So a
+// group of types that doesn't settle soon is given a multiple of its exact weights instead.
+
+import big { Nat }
+import ./balance { Balance }
+import ./model { Model }
+import ./network { Arc, Network, number_of }
+import ./populations { Populations }
+import ./ratio { ceil_div, nat }
+
+// How many types a group may visit before it falls back on its weights. Neither number can make an
+// answer wrong, only larger.
+const base_visits = 10_000
+const visits_per_type = 100
+
+// `has_records` says which types to populate. None of them may be empty, and it has to include
+// every type that they need.
+pub fn suggest(
+  model: Model,
+  network: Network,
+  balance: Balance,
+  has_records: [Bool],
+) -> Populations {
+  var sizes = least_partners(network, has_records), are_smallest = true
+  for group in reverse 0..balance.groups.count {
+    members = balance.groups.members(group)
+    if not has_records[members[0]] { continue }
+
+    floors = members.map(member => sizes[member])
+    if not settle(edit sizes, network, balance, group) {
+      are_smallest = false
+      for at, size in scaled_weights(balance, members, floors) { sizes[members[at]] = size }
+    }
+
+    // Only now is the group final, so that it can make its demands on later ones.
+    for member in members {
+      for number in network.leaving[member] { _ = raise(edit sizes, network.arcs[number]) }
+    }
+  }
+
+  var records = Map<Text, Nat>(), links = Map<Text, Nat>()
+  for name in model.types { records[name] = sizes[number_of(model, name)] }
+  for name, relationship in model.relationships {
+    first = records[relationship.first.each].mul(nat(relationship.first.has.min()))
+    second = records[relationship.second.each].mul(nat(relationship.second.has.min()))
+    links[name] = larger(first, second)
+  }
+
+  Populations { records, links, are_smallest }
+}
+
+// A record that needs n links needs n different partners, none of which is itself.
+fn least_partners(network: Network, has_records: [Bool]) -> List<Nat> {
+  var sizes = has_records.map(is_populated => nat(if is_populated { 1 } else { 0 }))
+  for arc in network.arcs {
+    if not has_records[arc.from] { continue }
+    partners = nat(arc.step.min).add(nat(if arc.from == arc.to { 1 } else { 0 }))
+    sizes[arc.to] = larger(sizes[arc.to], partners)
+  }
+
+  sizes
+}
+
+// Raises a group's populations until the ratios within it hold. Returns false if it gives up.
+fn settle(edit sizes: List<Nat>, network: Network, balance: Balance, group: Size) -> Bool {
+  members = balance.groups.members(group)
+  var queue = Deque<Size>(), queued = Set<Size>()
+  for member in members.reversed() {
+    queue.push_back(member)
+    queued.add(member)
+  }
+
+  for _ in 0..base_visits + visits_per_type * members.size {
+    from = queue.pop_front() else return true
+    queued.swap_remove(from)
+    for number in network.leaving[from] {
+      arc = network.arcs[number]
+      if balance.groups.labels[arc.to] != group { continue }
+      if raise(edit sizes, arc) and queued.add(arc.to) { queue.push_back(arc.to) }
+    }
+  }
+
+  false
+}
+
+// Makes an arc's target as large as its ratio demands, and returns whether that changed it.
+fn raise(edit sizes: List<Nat>, arc: Arc) -> Bool {
+  ratio = arc.ratio else return false
+  needed = ceil_div(sizes[arc.from].mul(ratio.numerator), ratio.denominator)
+  if needed.compare(sizes[arc.to]) <= 0 { return false }
+  sizes[arc.to] = needed
+  true
+}
+
+// The smallest multiple of the members' weights that's whole, and that reaches each one's floor.
+fn scaled_weights(balance: Balance, members: [u32], floors: [Nat]) -> List<Nat> {
+  weights = members.map(member => balance.weights[member])
+  var common = nat(1)
+  for weight in weights {
+    common = common.mul(ceil_div(weight.denominator, common.gcd(weight.denominator)))
+  }
+
+  whole = weights.map(weight => weight.numerator.mul(ceil_div(common, weight.denominator)))
+  var factor = nat(1)
+  for at, floor in floors { factor = larger(factor, ceil_div(floor, whole[at])) }
+
+  whole.map(size => size.mul(factor))
+}
+
+fn larger(a: Nat, b: Nat) -> Nat {
+  if a.compare(b) >= 0 { a } else { b }
+}
