@@ -72,3 +72,35 @@ pub fn analyze(model: Model) -> Report {
 
   report
 }
+
+// Workable sizes in which the wanted types have records. Any other type only has records if those
+// need it, directly or not, so a type that's only reached by optional relationships has none. If a
+// wanted type must be empty, this fails with the reason.
+pub fn populations_for(model: Model, wanted: [Text]) -> Populations fails ModelError | EmptyType {
+  claim if succeeds { satisfy_bounds(result, model) }
+  claim if succeeds {
+    every name in wanted { result.has_records(name) }
+  }
+
+  var numbers = List<Int>()
+  for name in wanted {
+    numbers.push(model.types.position(name) else fail ModelError.unknown_type(name))
+  }
+
+  network = Network.of(model)
+  balance = Balance.of(network)
+  why_empty = find_empty_types(network, balance)
+  for number in numbers {
+    empty = why_empty[number] else continue
+    if not empty.follows_from(model) {
+      panic("a type was found empty for a reason that doesn't hold")
+    }
+
+    fail empty
+  }
+
+  suggested = suggest(model, network, balance, network.graph_where(_ => true).reached(numbers))
+  if not suggested.fit(model) { panic("the suggested populations break a bound") }
+  if not wanted.all(name => suggested.has_records(name)) { panic("a wanted type has no records") }
+  suggested
+}

@@ -212,3 +212,21 @@ test "a group that would take too long to settle gets a multiple of its exact we
   expect "{suggested.records["A"]}" == "{2 * 1_000_033 * 1_000_039}"
   expect "{suggested.records["D"]}" == "{4 * 1_000_003 * 1_000_037}"
 }
+
+test "only the wanted types and what they need get records" {
+  model = model_of([
+    ("membership", "Team", :at_least(3), "Person", :at_most(1)),
+    ("owner", "Person", :at_most(2), "Car", :exactly(1)),
+  ])
+
+  expect sizes(populations_for(model, [])) == "Team=0 Person=0 Car=0 membership=0 owner=0"
+  expect sizes(populations_for(model, ["Person"])) == "Team=0 Person=1 Car=0 membership=0 owner=0"
+  expect sizes(populations_for(model, ["Team"])) == "Team=1 Person=3 Car=0 membership=3 owner=0"
+  expect sizes(populations_for(model, ["Car"])) == "Team=0 Person=1 Car=1 membership=0 owner=1"
+}
+
+test "asking for an unknown or an empty type fails" {
+  model = teams(:at_least(3))
+  expect populations_for(model, ["Crew"]) fails ModelError.unknown_type("Crew")
+  expect populations_for(model, ["Person"]) fails EmptyType { name: "Person", .. }
+}
