@@ -1,0 +1,149 @@
+// Compares the package with a search through every small population, and links up real records to
+// try its suggestions. Nothing here reasons about ratios or cycles.
+
+import big { Nat }
+import ../cardinality { End, Model, Populations, Relationship, analyze, populations_for }
+import ../internal/samples { random_model }
+
+// The models here have at most 3 types, and whatever they allow shows within this many records.
+const most_records = 30
+
+// One relationship's limits as plain numbers, with its types by their positions.
+data Plain { types: [Int; 2], mins: [Int; 2], maxes: [Int?; 2] }
+
+fn plain(model: Model, relationship: Relationship) -> Plain {
+  (a, b) = (relationship.first, relationship.second)
+  Plain {
+    types: [position(model, a.each), position(model, b.each)],
+    mins: [a.has.min(), b.has.min()],
+    maxes: [a.has.max(), b.has.max()],
+  }
+}
+
+fn position(model: Model, name: Str) -> Int { model.types.position(name) else panic("declared") }
+
+// The fewest and the most links that a relationship can have between these populations.
+fn link_range(rule: Plain, sizes: [Int]) -> (Int, Int) {
+  (a, b) = (sizes[rule.types[0]], sizes[rule.types[1]])
+  pairs = if rule.types[0] == rule.types[1] { a * (a - 1) } else { a * b }
+  most = min(pairs, min(a * (rule.maxes[0] else b), b * (rule.maxes[1] else a)))
+  (max(a * rule.mins[0], b * rule.mins[1]), most)
+}
+
+fn workable_sizes(type_count: Int, rules: [Plain]) -> List<[Int; 3]> {
+  var found = List<[Int; 3]>()
+  for a in 0..=most_records {
+    for b in 0..=if type_count > 1 { most_records } else { 0 } {
+      for c in 0..=if type_count > 2 { most_records } else { 0 } {
+        sizes = [a, b, c]
+        if rules.all(rule => link_range(rule, sizes).0 <= link_range(rule, sizes).1) {
+          found.push(sizes)
+        }
+      }
+    }
+  }
+
+  found
+}
+
+// If a side's total can leave a limit by even one link, then in enough copies of that data the
+// spare links can all go to one record, which so reaches the opposite limit.
+fn stuck_limits(model: Model, rules: [Plain], workable: [[Int; 3]]) -> List<Text> {
+  var stuck = List<Text>()
+  for at, rule in rules {
+    for side, end in End.all {
+      (own, least) = (rule.types[side], rule.mins[side])
+      if rule.maxes[side] == least or workable.all(sizes => sizes[own] == 0) { continue }
+
+      place = "{model.relationships.key_at(at)} {end.name}"
+      if workable.all(sizes => link_range(rule, sizes).1 == least * sizes[own]) {
+        stuck.push("{place} maximum {least}")
+      }
+
+      most = rule.maxes[side] else continue
+      if workable.all(sizes => link_range(rule, sizes).0 == most * sizes[own]) {
+        stuck.push("{place} minimum {most}")
+      }
+    }
+  }
+
+  stuck
+}
+
+fn small(count: Nat) -> Int {
+  count.to_integer().to_int() else panic("the tests' models are small")
+}
+
+fn expect_smallest(populations: Populations, candidates: [[Int; 3]]) {
+  expect populations.are_smallest
+  for at, count in populations.records.values() {
+    expect candidates.map(sizes => sizes[at]).min() == small(count)
+  }
+}
+
+test "findings and populations agree with trying every small population" {
+  var causes = Set<Text>()
+  for seed in 0..1500 {
+    model = random_model(seed, 3)
+    names = model.types.keys()
+    rules = model.relationships.map((_, relationship) => plain(model, relationship))
+    workable = workable_sizes(names.size, rules)
+    empty = names.filter(name => workable.all(sizes => sizes[position(model, name)] == 0))
+
+    report = analyze(model)
+    expect report.empty_types.map(found => found.name) == empty
+    expect stuck_limits(model, rules, workable) == report.unreachable_limits.map(found => {
+      "{found.relationship} {found.end.name} {found.limit.name} {found.forced_count}"
+    })
+
+    possible = names.filter(name => not empty.has(name)).map(name => position(model, name))
+    expect_smallest(report.populations, workable.filter(sizes => possible.all(at => sizes[at] > 0)))
+    for at in possible {
+      expect_smallest(populations_for(model, [names[at]]), workable.filter(sizes => sizes[at] > 0))
+    }
+
+    for found in report.unreachable_limits {
+      causes.add(match found.cause {
+        :tight_cycle(cycle) => "{found.limit.name} on a cycle of {cycle.steps.size}"
+        :other_type_is_empty(_) => "empty"
+        :other_side_allows_none(_) => "forbidden"
+      })
+    }
+  }
+
+  // The models cover both limits on cycles of every length, and both other causes.
+  expect causes.size == 8
+}
+
+// Deals out links so that both sides' shares are as even as they can be.
+fn deal_links(count: Int, first: Int, second: Int, is_one_type: Bool) -> List<(Int, Int)> {
+  List.filled_by(count, at => {
+    if is_one_type { return (at % first, (at + 1 + at / first) % first) }
+    lap = at / (first * second / first.gcd(second))
+    (at % first, (at + lap) % second)
+  })
+}
+
+test "the suggested records can really be linked within every bound" {
+  for seed in 0..500 {
+    model = random_model(seed, 10)
+    suggested = analyze(model).populations
+    for name, relationship in model.relationships {
+      rule = plain(model, relationship)
+      is_one_type = rule.types[0] == rule.types[1]
+      sizes = rule.types.map(at => small(suggested.records.value_at(at)))
+      links = deal_links(small(suggested.links[name]), sizes[0], sizes[1], is_one_type)
+      expect Set.of(links).size == links.size
+      expect not (is_one_type and links.any(link => link.0 == link.1))
+
+      for side in 0..2 {
+        var counts = List.filled(sizes[side], 0)
+        for link in links {
+          counts[if side == 0 { link.0 } else { link.1 }] += 1
+        }
+
+        expect counts.all(count => rule.mins[side] <= count <= (rule.maxes[side] else count))
+      }
+    }
+  }
+}
