@@ -9,6 +9,7 @@ import ./internal/empty_types { find_empty_types }
 import ./internal/model as models
 import ./internal/network { Network }
 import ./internal/populations { satisfy_bounds }
+import ./internal/report as reports
 import ./internal/sizing { suggest }
 import ./internal/unreachable_limits { find_unreachable_limits }
 
@@ -25,18 +26,7 @@ pub type UnreachableLimit = unreachable_limits.UnreachableLimit
 pub type Limit = unreachable_limits.Limit
 pub type Cause = unreachable_limits.Cause
 pub type Populations = populations.Populations
-
-pub data Report {
-  // The types that have no records in any finite data, in the order that they were declared.
-  empty_types: List<EmptyType>,
-  // The limits that no record of the other types can reach, in the order that they were declared.
-  unreachable_limits: List<UnreachableLimit>,
-  // Workable sizes, in which every type but the empty ones has records.
-  populations: Populations,
-}
-
-// Whether some finite data has records of every type.
-pub fn Report.is_satisfiable(self) -> Bool { @empty_types.is_empty() }
+pub type Report = reports.Report
 
 pub fn analyze(model: Model) -> Report {
   claim every empty in result.empty_types { empty.follows_from(model) }
@@ -99,6 +89,7 @@ pub fn populations_for(model: Model, wanted: [Text]) -> Populations fails ModelE
     fail empty
   }
 
+  // allow(slow-guard): it looks at each wanted type once.
   suggested = suggest(model, network, balance, network.graph_where(_ => true).reached(numbers))
   if not suggested.fit(model) { panic("the suggested populations break a bound") }
   if not wanted.all(name => suggested.has_records(name)) { panic("a wanted type has no records") }

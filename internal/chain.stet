@@ -8,6 +8,14 @@ import ./model { End, Model, Relationship }
 // says that a `from` can't exist without a `to`. `from` is on the side that `end` names.
 pub data Step { relationship: Text, end: End, from: Text, min: Int, to: Text, max: Int? }
 
+pub Step is Shown {
+  fn text(self) -> Text {
+    need = "In {@relationship}, each {@from} has at least {@min} {@to}"
+    max = @max else return "{need}."
+    "{need} and each {@to} has at most {max} {@from}, so {@min} × {@from} ≤ {max} × {@to}."
+  }
+}
+
 // Reads a relationship from one of its ends.
 pub fn Step.across(name: Str, relationship: Relationship, end: End) -> Step {
   near = relationship.side(end)
@@ -49,6 +57,27 @@ pub type Chain {
   claim can_be_multiplied(@steps)
   claim @min_product.value() == product_of_mins(@steps)
   claim @max_product.value() == product_of_maxes(@steps)
+
+pub Chain is Shown {
+  fn text(self) -> Text {
+    product = "{@min_product} × {@start()} ≤ {@max_product} × {@finish()}"
+    verdict = if @is_contradiction() {
+      ", which only holds if there's no {@start()}"
+    } else if @is_tight() {
+      ", so a single link away from any of these limits would break it"
+    } else {
+      ""
+    }
+
+    steps = @steps.map(step => "{step.value}\n").join("")
+    "{steps}That gives {product}{verdict}."
+  }
+}
+
+// Puts a reason under its headline, indented.
+pub fn explained(headline: Str, reason: Str) -> Text {
+  "{headline}\n  {reason.replace("\n", "\n  ")}"
+}
 
 pub spec fn product_of_mins(steps: [Frozen<Step>]) -> Int {
   last = steps.last() else return 1

@@ -1,13 +1,25 @@
 // The types that can't have any records, and why.
 
 import ./balance { Balance }
-import ./chain { Chain, Step, are_joined }
+import ./chain { Chain, Step, are_joined, explained }
 import ./model { Model }
 import ./network { Network }
 
 // A record of this type would need records of each type along `path`, which leads to a type that
 // `contradiction` rules out. The path is empty if this type is one of those itself.
 pub data EmptyType { name: Text, path: List<Frozen<Step>>, contradiction: Frozen<Chain> }
+
+pub EmptyType is Shown {
+  fn text(self) -> Text {
+    path = @path.map(step => "{step.value}\n").join("")
+    explained(@headline(), "{path}{@contradiction.value}")
+  }
+}
+
+pub fn EmptyType.headline(self) -> Text {
+  next = @path.first() else return "{@name} must be empty."
+  "{@name} must be empty, because {next.to} must be."
+}
 
 // Checks the explanation against the model alone, without trusting the search that found it.
 pub fn EmptyType.follows_from(self, model: Model) -> Bool {

@@ -14,6 +14,14 @@ pub data Populations {
   are_smallest: Bool,
 }
 
+pub Populations is Shown {
+  fn text(self) -> Text { "Records: {listed(@records)}\nLinks: {listed(@links)}" }
+}
+
+fn listed(counts: Map<Text, Nat>) -> Text {
+  if counts.is_empty() { "none" } else { counts.map((name, count) => "{name} {count}").join(", ") }
+}
+
 pub fn Populations.has_records(self, type_name: Str) -> Bool {
   @records.get(type_name) is some(count) and not count.is_zero()
 }

@@ -2,7 +2,7 @@
 
 import graph { Components, Graph }
 import ./balance { Balance }
-import ./chain { Chain }
+import ./chain { Chain, explained }
 import ./empty_types { EmptyType }
 import ./model { End, Model, Side }
 import ./network { Arc, Network, number_of }
@@ -27,6 +27,29 @@ pub data UnreachableLimit {
   limit: Limit,
   forced_count: Int,
   cause: Cause,
+}
+
+pub UnreachableLimit is Shown {
+  fn text(self) -> Text { explained(@headline(), @reason()) }
+}
+
+pub fn UnreachableLimit.reason(self) -> Text {
+  match @cause {
+    :tight_cycle(cycle) => "{cycle.value}"
+    :other_type_is_empty(empty) => "{empty}"
+    :other_side_allows_none(other) => "Each {other.each} has at most 0 {@side.each}."
+  }
+}
+
+pub fn UnreachableLimit.headline(self) -> Text {
+  missed = match (@limit, @side.has.max()) {
+    (:minimum, _) => "never its minimum of {@side.has.min()}"
+    (:maximum, some(max)) => "never its maximum of {max}"
+    (:maximum, none) => "though it has no maximum"
+  }
+
+  links = @forced_count.with_noun("link", "links")
+  "In {@relationship}, each {@side.each} always has {links}, {missed}."
 }
 
 // Checks the explanation against the model alone, without trusting the search that found it.

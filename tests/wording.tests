@@ -1,0 +1,72 @@
+import ../cardinality { Model, analyze }
+import ../internal/samples { model_of, teams }
+
+test "a contradiction is written once, under the types on it" {
+  expect "{analyze(teams(:at_least(3)))}" == """
+    Team must be empty.
+    Person must be empty.
+      In membership, each Team has at least 3 Person and each Person has at most 1 Team, so 3 × Team ≤ 1 × Person.
+      In leadership, each Person has at least 1 Team and each Team has at most 1 Person, so 1 × Person ≤ 1 × Team.
+      That gives 3 × Team ≤ 1 × Team, which only holds if there's no Team.
+
+    No type can have any records.
+    """
+}
+
+test "a tight cycle is written once, under the limits that it puts out of reach" {
+  model = model_of([("mentoring", "Tutor", :between(2, 4), "Tutor", :at_most(2))])
+  expect "{analyze(model)}" == """
+    In mentoring, each Tutor always has 2 links, never its maximum of 4.
+    In mentoring, each Tutor always has 2 links, never its minimum of 0.
+      In mentoring, each Tutor has at least 2 Tutor and each Tutor has at most 2 Tutor, so 2 × Tutor ≤ 2 × Tutor.
+      That gives 2 × Tutor ≤ 2 × Tutor, so a single link away from any of these limits would break it.
+
+    These populations work.
+      Records: Tutor 3
+      Links: mentoring 6
+    """
+}
+
+fn knock_on_effects() -> Model {
+  model_of([
+    ("holder", "Badge", :exactly(1), "Guest", :any_number),
+    ("visit", "Guest", :at_least(1), "Vault", :exactly(0)),
+    ("opens", "Door", :any_number, "Badge", :any_number),
+    ("entry", "Door", :at_most(1), "Vault", :exactly(0)),
+  ])
+}
+
+test "in a report, a knock-on effect points to the finding that it follows from" {
+  expect "{analyze(knock_on_effects())}" == """
+    Guest must be empty.
+      In visit, each Guest has at least 1 Vault and each Vault has at most 0 Guest, so 1 × Guest ≤ 0 × Vault.
+      That gives 1 × Guest ≤ 0 × Vault, which only holds if there's no Guest.
+
+    Badge must be empty, because Guest must be.
+      In holder, each Badge has at least 1 Guest.
+
+    In opens, each Door always has 0 links, though it has no maximum.
+      Badge must be empty, because Guest must be.
+
+    In entry, each Door always has 0 links, never its maximum of 1.
+      Each Vault has at most 0 Door.
+
+    These populations work.
+      Records: Badge 0, Guest 0, Vault 1, Door 1
+      Links: holder 0, visit 0, opens 0, entry 0
+    """
+}
+
+test "by itself, a finding gives its whole reason" {
+  expect "{analyze(knock_on_effects()).unreachable_limits[0]}" == """
+    In opens, each Door always has 0 links, though it has no maximum.
+      Badge must be empty, because Guest must be.
+        In holder, each Badge has at least 1 Guest.
+        In visit, each Guest has at least 1 Vault and each Vault has at most 0 Guest, so 1 × Guest ≤ 0 × Vault.
+        That gives 1 × Guest ≤ 0 × Vault, which only holds if there's no Guest.
+    """
+}
+
+test "an empty model has nothing to list" {
+  expect "{analyze(Model([]))}" == "These populations work.\n  Records: none\n  Links: none"
+}
