@@ -1,0 +1,72 @@
+// What the findings mean for actual data. This file is only here for its proofs.
+
+import ./cardinality { analyze }
+import ./internal/chain {
+  Chain, Step, are_joined, can_be_multiplied, product_of_maxes, product_of_mins,
+}
+import ./internal/empty_types { EmptyType }
+import ./internal/model { End, Model, Side }
+
+part internal/lemmas
+
+// A type's records are numbered from 0, and a link joins one record from each side.
+pub spec data Link { first: Int, second: Int }
+
+// Finite data of any size: how many records each type has, and each relationship's links. A link
+// may even be repeated or join a record to itself, so the laws hold whether or not that's allowed.
+pub spec data Dataset { records: SpecMap<Text, Size>, links: SpecMap<Text, List<Link>> }
+
+pub spec fn population(dataset: Dataset, type_name: Str) -> Int {
+  dataset.records.get(type_name) else 0
+}
+
+pub spec fn links_in(dataset: Dataset, relationship: Str) -> [Link] {
+  dataset.links.get(relationship) else []
+}
+
+pub spec fn record_at(link: Link, end: End) -> Int {
+  if end is :first { link.first } else { link.second }
+}
+
+pub spec fn link_count(links: [Link], end: End, record: Int) -> Int {
+  links.count(link => record_at(link, end) == record)
+}
+
+// Every link leads to a record that exists, and every record's links are within the side's bounds.
+pub spec fn side_obeys(side: Side, end: End, records: Int, links: [Link]) -> Bool {
+  (every link in links { 0 <= record_at(link, end) < records }) and every record in 0..records {
+    side.has.min() <= link_count(links, end, record)
+      and if side.has.max() is some(max) { link_count(links, end, record) <= max }
+  }
+}
+
+pub spec fn obeys(dataset: Dataset, model: Model) -> Bool {
+  every name, relationship in model.relationships {
+    side_obeys(
+      relationship.first,
+      :first,
+      population(dataset, relationship.first.each),
+      links_in(dataset, name),
+    )
+      and side_obeys(
+        relationship.second,
+        :second,
+        population(dataset, relationship.second.each),
+        links_in(dataset, name),
+      )
+  }
+}
+
+// A type that's reported as empty has no records in any data that obeys the model.
+pub proof fn empty_types_have_no_records(model: Model, dataset: Dataset) {
+  require obeys(dataset, model)
+  claim if analyze(model) returns report {
+    every empty in report.empty_types { population(dataset, empty.name) == 0 }
+  }
+
+  prove every empty: EmptyType {
+    if empty.follows_from(model) { population(dataset, empty.name) == 0 }
+  } by {
+    if empty.follows_from(model) { explained_type_is_empty(model, dataset, empty) }
+  }
+}
