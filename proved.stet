@@ -6,6 +6,7 @@ import ./internal/chain {
 }
 import ./internal/empty_types { EmptyType }
 import ./internal/model { End, Model, Side }
+import ./internal/unreachable_limits { UnreachableLimit }
 
 part internal/lemmas
 
@@ -14,10 +15,11 @@ pub spec data Link { first: Int, second: Int }
 
 // Finite data of any size: how many records each type has, and each relationship's links. A link
 // may even be repeated or join a record to itself, so the laws hold whether or not that's allowed.
-pub spec data Dataset { records: SpecMap<Text, Size>, links: SpecMap<Text, List<Link>> }
+pub spec data Dataset { records: SpecMap<Text, Int>, links: SpecMap<Text, List<Link>> }
 
+// A count that's missing or negative stands for no records.
 pub spec fn population(dataset: Dataset, type_name: Str) -> Int {
-  dataset.records.get(type_name) else 0
+  max(dataset.records.get(type_name) else 0, 0)
 }
 
 pub spec fn links_in(dataset: Dataset, relationship: Str) -> [Link] {
@@ -68,5 +70,33 @@ pub proof fn empty_types_have_no_records(model: Model, dataset: Dataset) {
     if empty.follows_from(model) { population(dataset, empty.name) == 0 }
   } by {
     if empty.follows_from(model) { explained_type_is_empty(model, dataset, empty) }
+  }
+}
+
+// The limit is one that the model declares, every record on its side has the forced number of
+// links, and that number falls short of the limit.
+pub spec fn is_never_reached(found: UnreachableLimit, model: Model, dataset: Dataset) -> Bool {
+  model.relationships.get(found.relationship) is some(relationship)
+    and found.side == relationship.side(found.end)
+    and (every record in 0..population(dataset, found.side.each) {
+      link_count(links_in(dataset, found.relationship), found.end, record) == found.forced_count
+    })
+    and match found.limit {
+      :minimum => found.forced_count > found.side.has.min()
+      :maximum => if found.side.has.max() is some(max) { found.forced_count < max }
+    }
+}
+
+// A limit that's reported as unreachable isn't reached in any data that obeys the model.
+pub proof fn unreachable_limits_are_never_reached(model: Model, dataset: Dataset) {
+  require obeys(dataset, model)
+  claim if analyze(model) returns report {
+    every found in report.unreachable_limits { is_never_reached(found, model, dataset) }
+  }
+
+  prove every found: UnreachableLimit {
+    if found.follows_from(model) { is_never_reached(found, model, dataset) }
+  } by {
+    if found.follows_from(model) { explained_limit_is_never_reached(model, dataset, found) }
   }
 }

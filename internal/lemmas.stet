@@ -144,3 +144,90 @@ proof fn explained_type_is_empty(model: Model, dataset: Dataset, empty: EmptyTyp
   declared_steps_hold(model, dataset, empty.path)
   if empty.path.size > 0 { emptiness_spreads_back(empty.path, dataset, 0) }
 }
+
+spec fn has_no_slack(step: Step, dataset: Dataset) -> Bool {
+  step.max is some(max)
+    and step.min * population(dataset, step.from) == max * population(dataset, step.to)
+}
+
+// If the product of some inequalities is an equality, so is each of them.
+proof fn equality_leaves_no_slack(steps: [Frozen<Step>], dataset: Dataset) {
+  require all_hold(steps, dataset), steps.size >= 1
+  require every step in steps { step.max is some(max) and max >= 0 }
+  require product_of_maxes(steps) != 0
+  require product_of_mins(steps) * population(dataset, steps[0].from)
+    == product_of_maxes(steps) * population(dataset, steps[steps.size - 1].to)
+  claim every step in steps { has_no_slack(step.value, dataset) }
+  decreases steps.size
+
+  if steps.size > 1 {
+    before = steps[..steps.size - 1]
+    last = steps[steps.size - 1]
+    inequalities_multiply(before, dataset)
+    multiply_inequalities(
+      product_of_mins(before),
+      product_of_maxes(before),
+      last.min,
+      last.max else 0,
+      population(dataset, steps[0].from),
+      population(dataset, last.from),
+      population(dataset, last.to),
+    )
+    equality_leaves_no_slack(before, dataset)
+  }
+}
+
+// One record's distance from a limit is part of the total's distance from it.
+proof fn slack_adds_up(side: Side, end: End, records: Int, links: [Link], limit: Int, record: Int) {
+  require side_obeys(side, end, records, links), 0 <= record < limit <= records
+  claim link_count(links, end, record) - side.has.min()
+    <= links_below(links, end, limit) - side.has.min() * limit
+  claim if side.has.max() is some(max) {
+    max - link_count(links, end, record) <= max * limit - links_below(links, end, limit)
+  }
+
+  decreases limit
+
+  one_more_record(links, end, limit - 1)
+  first_records_within_bounds(side, end, records, links, limit - 1)
+  if record < limit - 1 { slack_adds_up(side, end, records, links, limit - 1, record) }
+}
+
+proof fn total_at_limit_fixes_each_record(
+  side: Side,
+  end: End,
+  records: Int,
+  links: [Link],
+  count: Int,
+) {
+  require side_obeys(side, end, records, links), links.size == count * records
+  require count == side.has.min() or side.has.max() is some(max) and max == count
+  claim every record in 0..records { link_count(links, end, record) == count } by {
+    prove links_below(links, end, records) == links.size
+    slack_adds_up(side, end, records, links, records, record)
+  }
+}
+
+proof fn explained_limit_is_never_reached(model: Model, dataset: Dataset, found: UnreachableLimit) {
+  require obeys(dataset, model), found.follows_from(model)
+  claim is_never_reached(found, model, dataset)
+
+  relationship = model.relationships[found.relationship]
+  other = relationship.side(found.end.other())
+  links = links_in(dataset, found.relationship)
+  records = population(dataset, found.side.each)
+  total_within_bounds(other, found.end.other(), population(dataset, other.each), links)
+  prove links.size == found.forced_count * records by {
+    match found.cause {
+      :tight_cycle(cycle) => {
+        declared_steps_hold(model, dataset, cycle.steps)
+        inequalities_multiply(cycle.steps, dataset)
+        equality_leaves_no_slack(cycle.steps, dataset)
+      }
+      :other_type_is_empty(empty) => explained_type_is_empty(model, dataset, empty)
+      :other_side_allows_none(_) => {}
+    }
+  }
+
+  total_at_limit_fixes_each_record(found.side, found.end, records, links, found.forced_count)
+}
