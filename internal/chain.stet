@@ -98,10 +98,7 @@ pub fn Chain.new(take steps: List<Frozen<Step>>) -> Chain {
   require not steps.is_empty(), can_be_multiplied(steps)
 
   var min_product = Nat.from_u64(1), max_product = Nat.from_u64(1)
-  for at, step in steps {
-    invariant min_product.value() == product_of_mins(steps[..at])
-    invariant max_product.value() == product_of_maxes(steps[..at])
-
+  for step in steps {
     max = step.max else panic("every step of a chain has a maximum")
     min_product = min_product.mul(Nat.from_u64(u64(step.min)))
     max_product = max_product.mul(Nat.from_u64(u64(max)))

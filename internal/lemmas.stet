@@ -37,7 +37,6 @@ proof fn total_within_bounds(side: Side, end: End, records: Int, links: [Link]) 
   claim if records == 0 { links.size == 0 }
 
   first_records_within_bounds(side, end, records, links, records)
-  prove links_below(links, end, records) == links.size
 }
 
 // What a step says about the totals in some data.
@@ -88,9 +87,6 @@ proof fn multiply_inequalities(a: Int, b: Int, c: Int, d: Int, x: Int, y: Int, z
   require b >= 0, c >= 1, a * x <= b * y, c * y <= d * z
   claim (a * c) * x <= (b * d) * z
   claim if (a * c) * x == (b * d) * z { a * x == b * y and (b == 0 or c * y == d * z) }
-
-  mul_monotonic(a * x, b * y, c)
-  mul_monotonic(c * y, d * z, b)
 }
 
 proof fn inequalities_multiply(steps: [Frozen<Step>], dataset: Dataset) {
@@ -131,6 +127,8 @@ proof fn contradiction_is_empty(model: Model, dataset: Dataset, chain: Chain) {
   declared_steps_hold(model, dataset, chain.steps)
   inequalities_multiply(chain.steps, dataset)
   prove population(dataset, chain.steps[chain.steps.size - 1].from) == 0
+
+  // Each type along the chain needs the next, so all of them are empty with the last.
   prove every at in 0..chain.steps.size { population(dataset, chain.steps[at].from) == 0 } by {
     emptiness_spreads_back(chain.steps, dataset, at)
   }
@@ -203,7 +201,6 @@ proof fn total_at_limit_fixes_each_record(
   require side_obeys(side, end, records, links), links.size == count * records
   require count == side.has.min() or side.has.max() is some(max) and max == count
   claim every record in 0..records { link_count(links, end, record) == count } by {
-    prove links_below(links, end, records) == links.size
     slack_adds_up(side, end, records, links, records, record)
   }
 }
