@@ -1,0 +1,121 @@
+// Times the analysis of large models of several shapes, and fails if an answer is wrong.
+//
+// It can be given two numbers: how many types the broad models have, and how many the deep ones
+// have, where a single chain runs through every type.
+
+import cardinality { Bounds, Model, Side, analyze }
+import random
+
+fn numbered_types(count: Int) -> Model { Model(List.filled_by(count, number => "T{number}")) }
+
+fn link(edit model: Model, first: Int, first_has: Bounds, second: Int, second_has: Bounds) {
+  model.relate(
+    "r{model.relationships.size}",
+    Side { each: "T{first}", has: first_has },
+    Side { each: "T{second}", has: second_has },
+  )
+}
+
+// Three relationships for each type, between random types, all of which some hidden sizes satisfy.
+fn tangle(count: Int, slack: Int) -> Model {
+  var model = numbered_types(count), rng = random.new(1)
+  hidden = List.filled_by(count, _ => 3 + rng.below(40))
+  for _ in 0..3 * count {
+    (a, b) = (rng.below(count), rng.below(count))
+    link(edit model, a, :between(hidden[b] - slack, hidden[b] + 1), b, :between(1, hidden[a]))
+  }
+
+  model
+}
+
+fn broken_tangle(count: Int) -> Model {
+  var model = tangle(count, 1)
+  for number in 1..count {
+    link(edit model, number, :exactly(1), number / 2, :at_least(1))
+  }
+
+  link(edit model, 0, :exactly(1000), 1, :exactly(1))
+  link(edit model, 1, :exactly(1), 0, :exactly(1))
+  model
+}
+
+// Each spoke is on a tight cycle with the hub.
+fn star(count: Int) -> Model {
+  var model = numbered_types(count)
+  for spoke in 1..count {
+    link(edit model, 0, :between(2, 3), spoke, :exactly(1))
+    link(edit model, spoke, :exactly(1), 0, :exactly(2))
+  }
+
+  model
+}
+
+// Each type has twice the records of the next, so the populations have `count` bits.
+fn doubling(count: Int) -> Model {
+  var model = numbered_types(count)
+  for number in 1..count {
+    link(edit model, number, :exactly(2), number - 1, :exactly(1))
+  }
+
+  model
+}
+
+fn ring(count: Int, last_min: Int) -> Model {
+  var model = numbered_types(count)
+  for number in 0..count {
+    min = if number == 0 { last_min } else { 2 }
+    link(edit model, number, :between(min, 5), (number + 1) % count, :at_most(2))
+  }
+
+  model
+}
+
+// Each type needs the one before it, and the first is impossible.
+fn dominoes(count: Int) -> Model {
+  var model = numbered_types(count)
+  link(edit model, 0, :exactly(2), 0, :exactly(1))
+  for number in 1..count {
+    link(edit model, number, :exactly(1), number - 1, :exactly(1))
+  }
+
+  model
+}
+
+data WrongAnswer { shape: Text }
+
+fn measure(shape: Str, model: Model, empty: Int, unreachable: Int?) {
+  start = Clock.monotonic()
+  report = analyze(model)
+  text = "{report}"
+  Console.print(
+    "{shape}: {Clock.monotonic() - start}, {report.empty_types.size} empty, "
+      + "{report.unreachable_limits.size} unreachable, {text.size} bytes of text, "
+      + "smallest: {report.populations.are_smallest}"
+  )
+
+  if report.empty_types.size != empty { fail WrongAnswer { shape } }
+  if unreachable is some(count) and report.unreachable_limits.size != count {
+    fail WrongAnswer { shape }
+  }
+}
+
+fn main() -> u8 {
+  (broad, deep) = match Env.args().map(arg => arg.to_int()) {
+    [] => (10_000, 3000)
+    [some(first), some(second)] => (first, second)
+    else => {
+      Log.line("usage: large_models [BROAD DEEP]")
+      return 2
+    }
+  }
+
+  measure("loose tangle", tangle(broad, 1), 0, 0)
+  measure("tight tangle", tangle(broad, 0), 0, none)
+  measure("broken tangle", broken_tangle(broad), broad, 0)
+  measure("star", star(broad), 0, broad - 1)
+  measure("doubling", doubling(deep), 0, 0)
+  measure("tight ring", ring(deep, 2), 0, 2 * deep)
+  measure("broken ring", ring(deep, 3), deep, 0)
+  measure("dominoes", dominoes(deep), deep, 0)
+  0
+}
