@@ -16,3 +16,14 @@
 5. Nothing is missed: each type is either reported as empty or given records, and each of its limits
    that isn't reported can be reached.
 6. An optional relationship never forces its target type to have records.
+
+## Other rules
+- Names are compared exactly, so `Team` and `team` are different types. A relationship may have the
+  same name as a type.
+- A relationship of a type with itself has a direction. Its first side counts the links that leave a
+  record, and its second counts those that arrive.
+- The limits on an empty type's own records aren't listed as unreachable.
+- Types whose populations limit each other both ways get one contradicting cycle between them, which
+  may not be the shortest. Repairing it can bring another to light.
+- A suggestion has the fewest links that its records allow, so a relationship that's optional on both
+  sides gets none.
