@@ -77,8 +77,18 @@ pub spec fn is_valid_side(types: Set<Text>, side: Side) -> Bool {
 
 // Types have to be declared, because a misspelled name would otherwise hide a cycle.
 pub fn Model.new(type_names: [Text]) -> Model fails ModelError {
+  claim if succeeds {
+    result.types.keys() == type_names and result.relationships.is_empty()
+  }
+
+  claim succeeds == every later in 0..type_names.size {
+    every earlier in 0..later { type_names[earlier] != type_names[later] }
+  }
+
   var types = Set<Text>()
-  for name in type_names {
+  for at, name in type_names {
+    invariant types.keys() == type_names[..at]
+
     if types.has(name) { fail :duplicate_type(name) }
     types.add(name)
   }
@@ -94,6 +104,16 @@ pub fn Model.relate(edit self, name: Str, first: Side, second: Side) fails Model
       and is_valid_side(@types, second))
   claim if succeeds { @relationships.get(name) == Relationship { first, second } }
   claim if fails { identical(self, old self) }
+
+  // Nothing that was declared earlier is changed, moved or lost.
+  claim identical(@types, old @types)
+  claim every other: Text {
+    other == name or @relationships.get(other) == (old @relationships).get(other)
+  }
+
+  claim if succeeds {
+    @relationships.keys() == (old @relationships).keys() + [name]
+  }
 
   if @relationships.has(name) { fail :duplicate_relationship(name) }
   @check_side(first)

@@ -4,6 +4,22 @@ test "each way of writing bounds has the minimum and maximum that it says" {
   expect written.map(bounds => bounds.max()) == [2, none, 4, 6, none]
 }
 
+test "a model keeps what was declared, exactly as written and in order" {
+  var model = Model(["team", "Team", " Team", ""])
+  squad = Relationship {
+    first: Side { each: "Team", has: :at_least(3) },
+    second: Side { each: "team", has: :exactly(1) },
+  }
+
+  // This one joins the same types, and has the name of one of them.
+  captain = Relationship { ..squad, first: Side { each: "Team", has: :at_most(1) } }
+  model.relate("squad", squad.first, squad.second)
+  model.relate("Team", captain.first, captain.second)
+  expect model.types.keys() == ["team", "Team", " Team", ""]
+  expect model.relationships.keys() == ["squad", "Team"]
+  expect model.relationships.values() == [squad, captain]
+}
+
 test "a name can only be declared once" {
   expect Model(["Team", "Person", "Team"]) fails :duplicate_type("Team")
 
@@ -28,4 +44,16 @@ test "bounds that are negative or in the wrong order are refused" {
   bad = Side { each: "Team", has }
   good = Side { each: "Team", has: :exactly(0) }
   expect model.relate("rivalry", good, bad) fails :invalid_bounds(bad)
+}
+
+test "each mistake is put into words" {
+  side = Side { each: "Team", has: :between(3, 2) }
+  (mistake, words): (ModelError, Str) = each(
+    (:duplicate_type("Team"), "the record type Team is declared twice"),
+    (:duplicate_relationship("rivalry"), "the relationship rivalry is declared twice"),
+    (:unknown_type("team"), "the record type team isn't declared"),
+    (:invalid_bounds(side), "the bounds on each Team are negative or in the wrong order"),
+  )
+
+  expect "{mistake}" == words
 }
