@@ -5,7 +5,7 @@ import ./internal/chain {
   Chain, Step, are_joined, can_be_multiplied, product_of_maxes, product_of_mins,
 }
 import ./internal/empty_types { EmptyType }
-import ./internal/model { End, Model, Side }
+import ./internal/model { Bounds, End, Model, Side }
 import ./internal/unreachable_limits { UnreachableLimit }
 
 part internal/lemmas
@@ -13,17 +13,29 @@ part internal/lemmas
 // A type's records are numbered from 0, and a link joins one record from each side.
 pub spec data Link { first: Int, second: Int }
 
+pub spec data Table { type_name: Text, records: Int }
+pub spec data LinkTable { relationship: Text, links: List<Link> }
+
 // Finite data of any size: how many records each type has, and each relationship's links. A link
 // may even be repeated or join a record to itself, so the laws hold whether or not that's allowed.
-pub spec data Dataset { records: SpecMap<Text, Int>, links: SpecMap<Text, List<Link>> }
+// These are lists because a SpecMap's values only have 64 bits, and populations can outgrow that.
+pub spec data Dataset { tables: List<Table>, link_tables: List<LinkTable> }
 
 // A count that's missing or negative stands for no records.
 pub spec fn population(dataset: Dataset, type_name: Str) -> Int {
-  max(dataset.records.get(type_name) else 0, 0)
+  opaque
+
+  claim result >= 0
+
+  at = dataset.tables.find_where(each => each.type_name == type_name) else return 0
+  max(dataset.tables[at].records, 0)
 }
 
 pub spec fn links_in(dataset: Dataset, relationship: Str) -> [Link] {
-  dataset.links.get(relationship) else []
+  opaque
+
+  at = dataset.link_tables.find_where(each => each.relationship == relationship) else return []
+  dataset.link_tables[at].links
 }
 
 pub spec fn record_at(link: Link, end: End) -> Int {
@@ -34,12 +46,21 @@ pub spec fn link_count(links: [Link], end: End, record: Int) -> Int {
   links.count(link => record_at(link, end) == record)
 }
 
+// What each way of writing bounds means. It doesn't use `min` or `max`, so a slip there would show.
+pub spec fn allows(bounds: Bounds, links: Int) -> Bool {
+  match bounds {
+    :exactly(count) => links == count
+    :at_least(least) => links >= least
+    :at_most(most) => links <= most
+    :between(least, most) => least <= links <= most
+    :any_number => true
+  }
+}
+
 // Every link leads to a record that exists, and every record's links are within the side's bounds.
 pub spec fn side_obeys(side: Side, end: End, records: Int, links: [Link]) -> Bool {
-  (every link in links { 0 <= record_at(link, end) < records }) and every record in 0..records {
-    side.has.min() <= link_count(links, end, record)
-      and if side.has.max() is some(max) { link_count(links, end, record) <= max }
-  }
+  (every link in links { 0 <= record_at(link, end) < records })
+    and every record in 0..records { allows(side.has, link_count(links, end, record)) }
 }
 
 pub spec fn obeys(dataset: Dataset, model: Model) -> Bool {
