@@ -1,14 +1,15 @@
 // What the findings mean for actual data. This file is only here for its proofs.
 
-import ./cardinality { analyze }
+import ./cardinality { analyze, populations_for }
 import ./internal/chain {
   Chain, Step, are_joined, can_be_multiplied, product_of_maxes, product_of_mins,
 }
 import ./internal/empty_types { EmptyType }
-import ./internal/model { Bounds, End, Model, Side }
+import ./internal/model { Bounds, End, Model, Relationship, Side }
+import ./internal/populations { Populations, can_share, count_in, satisfy_bounds }
 import ./internal/unreachable_limits { UnreachableLimit }
 
-part internal/lemmas
+part internal/dealing, internal/lemmas
 
 // A type's records are numbered from 0, and a link joins one record from each side.
 pub spec data Link { first: Int, second: Int }
@@ -119,5 +120,54 @@ pub proof fn unreachable_limits_are_never_reached(model: Model, dataset: Dataset
     if found.follows_from(model) { is_never_reached(found, model, dataset) }
   } by {
     if found.follows_from(model) { explained_limit_is_never_reached(model, dataset, found) }
+  }
+}
+
+pub spec fn are_distinct(links: [Link]) -> Bool {
+  every later in 0..links.size {
+    every earlier in 0..later { links[earlier] != links[later] }
+  }
+}
+
+// No link is repeated, and none joins a record to itself.
+pub spec fn are_plain(links: [Link], relationship: Relationship) -> Bool {
+  are_distinct(links)
+    and if relationship.first.each == relationship.second.each {
+      every link in links { link.first != link.second }
+    }
+}
+
+pub spec fn has_plain_links(dataset: Dataset, model: Model) -> Bool {
+  every name, relationship in model.relationships {
+    are_plain(links_in(dataset, name), relationship)
+  }
+}
+
+// The data obeys the model by plain links, and has exactly these numbers of records and links.
+pub spec fn is_built_from(dataset: Dataset, populations: Populations, model: Model) -> Bool {
+  obeys(dataset, model)
+    and has_plain_links(dataset, model)
+    and (every name in model.types {
+      population(dataset, name) == count_in(populations.records, name)
+    })
+    and every name, _ in model.relationships {
+      links_in(dataset, name).size == count_in(populations.links, name)
+    }
+}
+
+// Suggested populations can really be linked up.
+pub proof fn suggestions_can_be_built(model: Model, wanted: [Text]) {
+  claim if analyze(model) returns report {
+    any dataset: Dataset { is_built_from(dataset, report.populations, model) }
+  }
+
+  claim if populations_for(model, wanted) returns suggested {
+    any dataset: Dataset { is_built_from(dataset, suggested, model) }
+  }
+
+  prove every suggested: Populations {
+    if satisfy_bounds(suggested, model) { is_built_from(dealt(suggested, model), suggested, model) }
+  } by {
+    if satisfy_bounds(suggested, model) { dealt_data_is_built(suggested, model) }
   }
 }

@@ -26,6 +26,10 @@ pub fn Populations.has_records(self, type_name: Str) -> Bool {
   @records.get(type_name) is some(count) and not count.is_zero()
 }
 
+pub spec fn count_in(counts: Map<Text, Nat>, name: Str) -> Int {
+  if counts.get(name) is some(count) { count.value() } else { 0 }
+}
+
 pub spec fn satisfy_bounds(populations: Populations, model: Model) -> Bool {
   every name, relationship in model.relationships {
     populations.links.get(name) is some(links)
