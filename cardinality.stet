@@ -72,6 +72,14 @@ pub fn populations_for(model: Model, wanted: [Text]) -> Populations fails ModelE
     every name in wanted { result.has_records(name) }
   }
 
+  // It only fails over a type that was asked for, and a misspelled name is reported first.
+  claim (fails ModelError) == any name in wanted { not model.types.has(name) }
+  claim if fails ModelError(mistake) {
+    mistake is :unknown_type(name) and wanted.has(name) and not model.types.has(name)
+  }
+
+  claim if fails EmptyType(empty) { wanted.has(empty.name) and empty.follows_from(model) }
+
   var numbers = List<Int>()
   for name in wanted {
     numbers.push(model.types.position(name) else fail ModelError.unknown_type(name))
@@ -80,9 +88,9 @@ pub fn populations_for(model: Model, wanted: [Text]) -> Populations fails ModelE
   network = Network.of(model)
   balance = Balance.of(network)
   why_empty = find_empty_types(network, balance)
-  for number in numbers {
-    empty = why_empty[number] else continue
-    if not empty.follows_from(model) {
+  for at, name in wanted {
+    empty = why_empty[numbers[at]] else continue
+    if empty.name != name or not empty.follows_from(model) {
       panic("a type was found empty for a reason that doesn't hold")
     }
 

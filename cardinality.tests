@@ -230,3 +230,17 @@ test "asking for an unknown or an empty type fails" {
   expect populations_for(model, ["Crew"]) fails ModelError.unknown_type("Crew")
   expect populations_for(model, ["Person"]) fails EmptyType { name: "Person", .. }
 }
+
+test "an empty type is reported wherever it stands among those asked for" {
+  model = model_of([
+    ("parenthood", "Person", :exactly(2), "Person", :at_most(1)),
+    ("holder", "Badge", :exactly(1), "Person", :any_number),
+    ("home", "Person", :exactly(1), "City", :any_number),
+  ])
+
+  expect populations_for(model, ["City", "Badge"]) fails EmptyType { name: "Badge", .. }
+  expect populations_for(model, ["Badge", "City"]) fails EmptyType { name: "Badge", .. }
+  expect populations_for(model, ["City", "City", "Person"]) fails EmptyType { name: "Person", .. }
+  expect populations_for(model, ["Badge", "Town"]) fails ModelError.unknown_type("Town")
+  expect populations_for(model, ["City", "City"]) == populations_for(model, ["City"])
+}

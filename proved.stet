@@ -171,3 +171,26 @@ pub proof fn suggestions_can_be_built(model: Model, wanted: [Text]) {
     if satisfy_bounds(suggested, model) { dealt_data_is_built(suggested, model) }
   }
 }
+
+pub spec fn has_records_of(dataset: Dataset, type_names: [Text]) -> Bool {
+  every name in type_names { population(dataset, name) > 0 }
+}
+
+// Some data obeys the model, and has records of all these types.
+pub spec fn is_possible(model: Model, type_names: [Text]) -> Bool {
+  any dataset: Dataset {
+    obeys(dataset, model) and has_records_of(dataset, type_names)
+  }
+}
+
+// `populations_for` succeeds just when the wanted types are declared and can have records. If it
+// names one as empty, no data has a record of it.
+pub proof fn only_impossible_requests_fail(model: Model, wanted: [Text]) {
+  claim if populations_for(model, wanted) succeeds { is_possible(model, wanted) }
+  claim if populations_for(model, wanted) fails EmptyType(empty) {
+    wanted.has(empty.name) and not is_possible(model, [empty.name])
+  }
+
+  suggestions_can_be_built(model, wanted)
+  explained_types_are_impossible(model)
+}

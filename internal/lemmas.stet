@@ -228,3 +228,17 @@ proof fn explained_limit_is_never_reached(model: Model, dataset: Dataset, found:
 
   total_at_limit_fixes_each_record(found.side, found.end, records, links, found.forced_count)
 }
+
+proof fn explained_types_are_impossible(model: Model) {
+  claim every empty: EmptyType {
+    every dataset: Dataset {
+      if empty.follows_from(model) and obeys(dataset, model) {
+        population(dataset, empty.name) == 0
+      }
+    }
+  } by {
+    if empty.follows_from(model) and obeys(dataset, model) {
+      explained_type_is_empty(model, dataset, empty)
+    }
+  }
+}
