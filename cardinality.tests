@@ -31,7 +31,9 @@ test "emptiness spreads to the types that need an empty one, and no further" {
 }
 
 test "a type that needs links which the other side forbids is empty" {
-  expect empty_names(model_of([("ban", "A", :at_least(1), "B", :exactly(0))])) == ["A"]
+  model = model_of([("ban", "A", :at_least(1), "B", :exactly(0))])
+  expect empty_names(model) == ["A"]
+  expect not analyze(model).is_satisfiable()
 }
 
 test "a cycle is harmless once any of its maximums is lifted or its minimums made optional" {

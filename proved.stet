@@ -194,3 +194,31 @@ pub proof fn only_impossible_requests_fail(model: Model, wanted: [Text]) {
   suggestions_can_be_built(model, wanted)
   explained_types_are_impossible(model)
 }
+
+// A model is called satisfiable just when some data has records of every type.
+pub proof fn satisfiable_means_possible(model: Model) {
+  claim if analyze(model) returns report {
+    report.is_satisfiable() == is_possible(model, model.types.keys())
+  }
+
+  prove every empty: EmptyType {
+    if empty.follows_from(model) { model.types.keys().has(empty.name) }
+  } by {
+    if empty.follows_from(model) { explained_type_is_declared(model, empty) }
+  }
+
+  suggestions_can_be_built(model, [])
+  explained_types_are_impossible(model)
+}
+
+// Each type is reported as empty if no data has a record of it, and is otherwise given records.
+pub proof fn each_type_is_decided(model: Model, name: Text) {
+  require model.types.has(name)
+  claim if analyze(model) returns report {
+    report.empty_types.any(empty => empty.name == name) != is_possible(model, [name])
+      and report.populations.has_records(name) == is_possible(model, [name])
+  }
+
+  suggestions_can_be_built(model, [])
+  explained_types_are_impossible(model)
+}

@@ -242,3 +242,18 @@ proof fn explained_types_are_impossible(model: Model) {
     }
   }
 }
+
+proof fn step_joins_declared_types(model: Model, step: Step) {
+  require step.is_declared_in(model)
+  claim model.types.has(step.from) and model.types.has(step.to)
+}
+
+proof fn explained_type_is_declared(model: Model, empty: EmptyType) {
+  require empty.follows_from(model)
+  claim model.types.has(empty.name)
+
+  if empty.path.size > 0 { step_joins_declared_types(model, empty.path[0].value) }
+  prove every step in empty.contradiction.steps { model.types.has(step.from) } by {
+    step_joins_declared_types(model, step.value)
+  }
+}

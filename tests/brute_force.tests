@@ -92,6 +92,7 @@ test "findings and populations agree with trying every small population" {
 
     report = analyze(model)
     expect report.empty_types.map(found => found.name) == empty
+    expect report.is_satisfiable() == empty.is_empty()
     expect stuck_limits(model, rules, workable) == report.unreachable_limits.map(found => {
       "{found.relationship} {found.end.name} {found.limit.name} {found.forced_count}"
     })

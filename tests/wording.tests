@@ -70,3 +70,8 @@ test "by itself, a finding gives its whole reason" {
 test "an empty model has nothing to list" {
   expect "{analyze(Model([]))}" == "These populations work.\n  Records: none\n  Links: none"
 }
+
+test "a model whose only type is empty suggests nothing" {
+  model = model_of([("parenthood", "Person", :exactly(2), "Person", :at_most(1))])
+  expect "{analyze(model)}".ends_with("\n\nNo type can have any records.")
+}
