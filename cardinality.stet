@@ -7,7 +7,8 @@ import ./internal/balance { Balance }
 import ./internal/chain as chains
 import ./internal/empty_types { find_empty_types }
 import ./internal/model as models
-import ./internal/network { Network }
+import ./internal/needs { find_needed_types, is_needed }
+import ./internal/network { Network, number_of }
 import ./internal/populations { satisfy_bounds }
 import ./internal/report as reports
 import ./internal/sizing { suggest }
@@ -72,6 +73,13 @@ pub fn populations_for(model: Model, wanted: [Text]) -> Populations fails ModelE
     every name in wanted { result.has_records(name) }
   }
 
+  // An optional relationship never forces its target type to have records.
+  claim if succeeds {
+    every name in model.types {
+      if result.has_records(name) { is_needed(name, wanted, model) }
+    }
+  }
+
   // It only fails over a type that was asked for, and a misspelled name is reported first.
   claim (fails ModelError) == any name in wanted { not model.types.has(name) }
   claim if fails ModelError(mistake) {
@@ -80,16 +88,15 @@ pub fn populations_for(model: Model, wanted: [Text]) -> Populations fails ModelE
 
   claim if fails EmptyType(empty) { wanted.has(empty.name) and empty.follows_from(model) }
 
-  var numbers = List<Int>()
   for name in wanted {
-    numbers.push(model.types.position(name) else fail ModelError.unknown_type(name))
+    if not model.types.has(name) { fail ModelError.unknown_type(name) }
   }
 
   network = Network.of(model)
   balance = Balance.of(network)
   why_empty = find_empty_types(network, balance)
-  for at, name in wanted {
-    empty = why_empty[numbers[at]] else continue
+  for name in wanted {
+    empty = why_empty[number_of(model, name)] else continue
     if empty.name != name or not empty.follows_from(model) {
       panic("a type was found empty for a reason that doesn't hold")
     }
@@ -97,8 +104,7 @@ pub fn populations_for(model: Model, wanted: [Text]) -> Populations fails ModelE
     fail empty
   }
 
-  // allow(slow-guard): it looks at each wanted type once.
-  suggested = suggest(model, network, balance, network.graph_where(_ => true).reached(numbers))
+  suggested = suggest(model, network, balance, find_needed_types(model, network, wanted))
   if not suggested.fit(model) { panic("the suggested populations break a bound") }
   if not wanted.all(name => suggested.has_records(name)) { panic("a wanted type has no records") }
   suggested

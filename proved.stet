@@ -6,6 +6,7 @@ import ./internal/chain {
 }
 import ./internal/empty_types { EmptyType }
 import ./internal/model { Bounds, End, Model, Relationship, Side }
+import ./internal/needs { is_needed, is_self_sufficient }
 import ./internal/populations { Populations, can_share, count_in, satisfy_bounds }
 import ./internal/unreachable_limits { UnreachableLimit }
 
@@ -221,4 +222,20 @@ pub proof fn each_type_is_decided(model: Model, name: Text) {
 
   suggestions_can_be_built(model, [])
   explained_types_are_impossible(model)
+}
+
+// If every side that leads to a type is optional, it only gets records by being asked for.
+pub proof fn optional_relationships_force_nothing(model: Model, wanted: [Text], target: Text) {
+  require model.types.has(target), not wanted.has(target)
+  require every _, relationship in model.relationships {
+    (relationship.second.each != target or allows(relationship.first.has, 0))
+      and (relationship.first.each != target or allows(relationship.second.has, 0))
+  }
+
+  claim if populations_for(model, wanted) returns suggested { not suggested.has_records(target) }
+
+  others = model.types.keys().filter(name => name != target)
+  prove every name in model.types { others.has(name) == (name != target) }
+  prove is_self_sufficient(others, model)
+  prove if every name in wanted { model.types.has(name) } { not is_needed(target, wanted, model) }
 }

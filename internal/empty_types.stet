@@ -34,6 +34,8 @@ pub fn EmptyType.follows_from(self, model: Model) -> Bool {
 
 // Returns an entry for each type, by its number, which is none if the type can have records.
 pub fn find_empty_types(network: Network, balance: Balance) -> List<EmptyType?> {
+  claim result.size == network.type_count
+
   var contradictions = copy balance.contradictions
   for number, arc in network.arcs {
     if arc.step.max == 0 { contradictions.push([number]) }

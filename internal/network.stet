@@ -9,6 +9,14 @@ import ./ratio { Ratio }
 // step's maximum is 0 or absent.
 pub data Arc { from: Size, to: Size, ratio: Ratio?, step: Frozen<Step> }
 
+pub spec fn Arc.is_declared_in(self, model: Model) -> Bool {
+  @step.is_declared_in(model)
+    and @from < model.types.size
+    and @to < model.types.size
+    and model.types.key_at(@from) == @step.from
+    and model.types.key_at(@to) == @step.to
+}
+
 // Types are numbered in the order that they were declared, and arcs by their place in `arcs`.
 pub data Network {
   type_count: Size,
@@ -17,7 +25,14 @@ pub data Network {
   entering: List<List<Size>>,
 }
 
+// Every arc stands for limits that the model declares. It doesn't say that none is missing.
+pub spec fn Network.describes(self, model: Model) -> Bool {
+  @type_count == model.types.size and every arc in @arcs { arc.is_declared_in(model) }
+}
+
 pub fn Network.of(model: Model) -> Network {
+  claim result.describes(model)
+
   type_count = model.types.size
   no_arcs = List.filled(type_count, List<Size>())
   var network = Network { type_count, arcs: [], leaving: no_arcs, entering: no_arcs }

@@ -24,6 +24,11 @@ pub fn suggest(
   balance: Balance,
   has_records: [Bool],
 ) -> Populations {
+  proved require has_records.size == model.types.size
+  claim every number, is_populated in has_records {
+    result.has_records(model.types.key_at(number)) == is_populated
+  }
+
   var sizes = least_partners(network, has_records), are_smallest = true
   for group in reverse 0..balance.groups.count {
     members = balance.groups.members(group)
@@ -49,7 +54,14 @@ pub fn suggest(
     links[name] = larger(first, second)
   }
 
-  Populations { records, links, are_smallest }
+  suggested = Populations { records, links, are_smallest }
+  for number, is_populated in has_records {
+    if suggested.has_records(model.types.key_at(number)) != is_populated {
+      panic("the wrong types were given records")
+    }
+  }
+
+  suggested
 }
 
 // A record that needs n links needs n different partners, none of which is itself.
