@@ -12,6 +12,7 @@ import ./internal/network { Network, number_of }
 import ./internal/populations { satisfy_bounds }
 import ./internal/report as reports
 import ./internal/sizing { suggest }
+import ./internal/smallest { are_fewest_links, has_fewest_records }
 import ./internal/unreachable_limits { find_unreachable_limits }
 
 pub type Model = models.Model
@@ -36,6 +37,9 @@ pub fn analyze(model: Model) -> Report {
   claim every name in model.types {
     result.populations.has_records(name) or result.empty_types.any(empty => empty.name == name)
   }
+
+  claim if result.populations.are_smallest { has_fewest_records(result.populations, model) }
+  claim are_fewest_links(result.populations.links, result.populations.records, model)
 
   network = Network.of(model)
   balance = Balance.of(network)
@@ -72,6 +76,9 @@ pub fn populations_for(model: Model, wanted: [Text]) -> Populations fails ModelE
   claim if succeeds {
     every name in wanted { result.has_records(name) }
   }
+
+  claim if succeeds and result.are_smallest { has_fewest_records(result, model) }
+  claim if succeeds { are_fewest_links(result.links, result.records, model) }
 
   // An optional relationship never forces its target type to have records.
   claim if succeeds {

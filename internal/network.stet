@@ -15,6 +15,7 @@ pub spec fn Arc.is_declared_in(self, model: Model) -> Bool {
     and @to < model.types.size
     and model.types.key_at(@from) == @step.from
     and model.types.key_at(@to) == @step.to
+    and if @ratio is some(ratio) { @step.max is some(max) and ratio.is_exactly(@step.min, max) }
 }
 
 // Types are numbered in the order that they were declared, and arcs by their place in `arcs`.

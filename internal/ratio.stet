@@ -5,8 +5,13 @@ import big { Nat }
 // Always in lowest terms.
 pub type Ratio { pub readonly numerator: Nat, pub readonly denominator: Nat }
 
+pub spec fn Ratio.is_exactly(self, top: Int, bottom: Int) -> Bool {
+  bottom >= 1 and @numerator.value() * bottom == top * @denominator.value()
+}
+
 pub fn Ratio.new(numerator: Int, denominator: Int) -> Ratio {
   require numerator >= 1, denominator >= 1
+  claim result.is_exactly(numerator, denominator)
 
   common = numerator.gcd(denominator)
   Ratio { numerator: nat(numerator / common), denominator: nat(denominator / common) }
@@ -35,6 +40,8 @@ fn canceled(a: Nat, b: Nat) -> (Nat, Nat) {
 }
 
 pub fn ceil_div(dividend: Nat, divisor: Nat) -> Nat {
+  claim divisor.value() > 0 and result.value() == dividend.value().ceil_div(divisor.value())
+
   division = dividend.div_rem(divisor) else panic("only positive numbers are divided by")
   if division.remainder.is_zero() { division.quotient } else { division.quotient.add(nat(1)) }
 }

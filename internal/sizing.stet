@@ -8,8 +8,11 @@ import big { Nat }
 import ./balance { Balance }
 import ./model { Model }
 import ./network { Arc, Network, number_of }
-import ./populations { Populations }
+import ./populations { Populations, count_in }
 import ./ratio { ceil_div, nat }
+import ./smallest {
+  Rival, are_fewest_links, are_forced, forced_sizes_are_fewest, has_fewest_records, least_total,
+}
 
 // How many types a group may visit before it falls back on its weights. Neither number can make an
 // answer wrong, only larger.
@@ -24,13 +27,19 @@ pub fn suggest(
   balance: Balance,
   has_records: [Bool],
 ) -> Populations {
-  proved require has_records.size == model.types.size
+  proved require network.describes(model), has_records.size == model.types.size
   claim every number, is_populated in has_records {
     result.has_records(model.types.key_at(number)) == is_populated
   }
 
+  claim if result.are_smallest { has_fewest_records(result, model) }
+  claim are_fewest_links(result.links, result.records, model)
+
   var sizes = least_partners(network, has_records), are_smallest = true
   for group in reverse 0..balance.groups.count {
+    invariant sizes.size == has_records.size
+    invariant if are_smallest { are_forced(sizes, network, has_records) }
+
     members = balance.groups.members(group)
     if not has_records[members[0]] { continue }
 
@@ -46,26 +55,50 @@ pub fn suggest(
     }
   }
 
-  var records = Map<Text, Nat>(), links = Map<Text, Nat>()
-  for name in model.types { records[name] = sizes[number_of(model, name)] }
-  for name, relationship in model.relationships {
-    first = records[relationship.first.each].mul(nat(relationship.first.has.min()))
-    second = records[relationship.second.each].mul(nat(relationship.second.has.min()))
-    links[name] = larger(first, second)
-  }
-
-  suggested = Populations { records, links, are_smallest }
+  records = by_name(model, sizes)
+  suggested = Populations { records, links: fewest_links(model, records), are_smallest }
   for number, is_populated in has_records {
     if suggested.has_records(model.types.key_at(number)) != is_populated {
       panic("the wrong types were given records")
     }
   }
 
+  proof if are_smallest {
+    forced_sizes_are_fewest(suggested, model, network, sizes, has_records)
+  }
+
   suggested
+}
+
+fn by_name(model: Model, sizes: [Nat]) -> Map<Text, Nat> {
+  claim every name in model.types { result.get(name) == sizes.get(number_of(model, name)) }
+
+  var records = Map<Text, Nat>()
+  for name in model.types { records[name] = sizes[number_of(model, name)] }
+  records
+}
+
+fn fewest_links(model: Model, records: Map<Text, Nat>) -> Map<Text, Nat> {
+  claim are_fewest_links(result, records, model)
+
+  var links = Map<Text, Nat>()
+  for name, relationship in model.relationships {
+    invariant every done, each in model.relationships {
+      _rest.has(done) or count_in(links, done) == least_total(each, records)
+    }
+
+    first = records[relationship.first.each].mul(nat(relationship.first.has.min()))
+    second = records[relationship.second.each].mul(nat(relationship.second.has.min()))
+    links[name] = larger(first, second)
+  }
+
+  links
 }
 
 // A record that needs n links needs n different partners, none of which is itself.
 fn least_partners(network: Network, has_records: [Bool]) -> List<Nat> {
+  claim result.size == has_records.size and are_forced(result, network, has_records)
+
   var sizes = has_records.map(is_populated => nat(if is_populated { 1 } else { 0 }))
   for arc in network.arcs {
     if not has_records[arc.from] { continue }
@@ -78,6 +111,11 @@ fn least_partners(network: Network, has_records: [Bool]) -> List<Nat> {
 
 // Raises a group's populations until the ratios within it hold. Returns false if it gives up.
 fn settle(edit sizes: List<Nat>, network: Network, balance: Balance, group: Size) -> Bool {
+  claim sizes.size == old sizes.size
+  claim every rival: Rival {
+    if rival.meets_arcs(network) and rival.is_at_least(old sizes) { rival.is_at_least(sizes) }
+  }
+
   members = balance.groups.members(group)
   var queue = Deque<Size>(), queued = Set<Size>()
   for member in members.reversed() {
@@ -100,6 +138,11 @@ fn settle(edit sizes: List<Nat>, network: Network, balance: Balance, group: Size
 
 // Makes an arc's target as large as its ratio demands, and returns whether that changed it.
 fn raise(edit sizes: List<Nat>, arc: Arc) -> Bool {
+  claim sizes.size == old sizes.size
+  claim every rival: Rival {
+    if rival.meets_arc(arc) and rival.is_at_least(old sizes) { rival.is_at_least(sizes) }
+  }
+
   ratio = arc.ratio else return false
   needed = ceil_div(sizes[arc.from].mul(ratio.numerator), ratio.denominator)
   if needed.compare(sizes[arc.to]) <= 0 { return false }
@@ -123,5 +166,7 @@ fn scaled_weights(balance: Balance, members: [u32], floors: [Nat]) -> List<Nat> 
 }
 
 fn larger(a: Nat, b: Nat) -> Nat {
+  claim result.value() == max(a.value(), b.value())
+
   if a.compare(b) >= 0 { a } else { b }
 }
