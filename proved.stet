@@ -8,9 +8,10 @@ import ./internal/empty_types { EmptyType }
 import ./internal/model { Bounds, End, Model, Relationship, Side }
 import ./internal/needs { is_needed, is_self_sufficient }
 import ./internal/populations { Populations, can_share, count_in, satisfy_bounds }
+import ./internal/smallest { Rival, are_fewest_links, has_fewest_records, least_total, step_is_met }
 import ./internal/unreachable_limits { UnreachableLimit }
 
-part internal/dealing, internal/lemmas
+part internal/dealing, internal/lemmas, internal/rivals
 
 // A type's records are numbered from 0, and a link joins one record from each side.
 pub spec data Link { first: Int, second: Int }
@@ -238,4 +239,68 @@ pub proof fn optional_relationships_force_nothing(model: Model, wanted: [Text], 
   prove every name in model.types { others.has(name) == (name != target) }
   prove is_self_sufficient(others, model)
   prove if every name in wanted { model.types.has(name) } { not is_needed(target, wanted, model) }
+}
+
+// A type is only given records if no data with the wanted types can do without it.
+pub proof fn only_needed_types_get_records(model: Model, wanted: [Text], dataset: Dataset) {
+  require obeys(dataset, model), has_records_of(dataset, wanted)
+  claim if populations_for(model, wanted) returns suggested {
+    every name in model.types {
+      if suggested.has_records(name) { population(dataset, name) > 0 }
+    }
+  }
+
+  if every name in wanted { model.types.has(name) } {
+    needed_types_have_records(model, dataset, wanted)
+  }
+}
+
+// The data has at least these numbers of records of each type, and of links in each relationship.
+pub spec fn is_no_smaller(dataset: Dataset, populations: Populations, model: Model) -> Bool {
+  (every name in model.types {
+    count_in(populations.records, name) <= population(dataset, name)
+  })
+    and every name, _ in model.relationships {
+      count_in(populations.links, name) <= links_in(dataset, name).size
+    }
+}
+
+// If populations are called the smallest, no data that has the same types can have fewer of
+// anything, short of repeating a link or joining a record to itself.
+pub proof fn smallest_populations_are_smallest(model: Model, wanted: [Text], dataset: Dataset) {
+  require obeys(dataset, model), has_plain_links(dataset, model)
+  claim if analyze(model) returns report
+      and report.populations.are_smallest
+      and (every name in model.types {
+        population(dataset, name) > 0 or report.empty_types.any(empty => empty.name == name)
+      }) {
+    is_no_smaller(dataset, report.populations, model)
+  }
+
+  claim if populations_for(model, wanted) returns suggested
+      and suggested.are_smallest
+      and has_records_of(dataset, wanted) {
+    is_no_smaller(dataset, suggested, model)
+  }
+
+  prove every name in model.types {
+    if analyze(model) returns report and report.empty_types.any(empty => empty.name == name) {
+      not report.populations.has_records(name)
+    }
+  } by {
+    each_type_is_decided(model, name)
+  }
+
+  if has_records_of(dataset, wanted) { only_needed_types_get_records(model, wanted, dataset) }
+  prove every suggested: Populations {
+    if has_fewest_records(suggested, model)
+        and are_fewest_links(suggested.links, suggested.records, model)
+        and (every name in model.types {
+          if suggested.has_records(name) { population(dataset, name) > 0 }
+        }) {
+      is_no_smaller(dataset, suggested, model)
+    }
+  } by {
+    plain_data_is_no_smaller(model, dataset, suggested)
+  }
 }
