@@ -1,5 +1,5 @@
 import ../cardinality { Model, analyze }
-import ../internal/samples { model_of, teams }
+import ../internal/samples { model_of, random_model, teams }
 
 test "a contradiction is written once, under the types on it" {
   expect "{analyze(teams(:at_least(3)))}" == """
@@ -25,6 +25,74 @@ test "a tight cycle is written once, under the limits that it puts out of reach"
       Records: Tutor 3
       Links: mentoring 6
     """
+}
+
+test "two tight cycles from one type each explain their own limits" {
+  model = model_of([
+    ("mentoring", "Tutor", :between(2, 4), "Tutor", :exactly(2)),
+    ("review", "Tutor", :between(1, 3), "Tutor", :exactly(1)),
+  ])
+
+  expect "{analyze(model)}" == """
+    In mentoring, each Tutor always has 2 links, never its maximum of 4.
+      In mentoring, each Tutor has at least 2 Tutor and each Tutor has at most 2 Tutor, so 2 × Tutor ≤ 2 × Tutor.
+      That gives 2 × Tutor ≤ 2 × Tutor, so a single link away from any of these limits would break it.
+
+    In review, each Tutor always has 1 link, never its maximum of 3.
+      In review, each Tutor has at least 1 Tutor and each Tutor has at most 1 Tutor, so 1 × Tutor ≤ 1 × Tutor.
+      That gives 1 × Tutor ≤ 1 × Tutor, so a single link away from any of these limits would break it.
+
+    These populations work.
+      Records: Tutor 3
+      Links: mentoring 6, review 3
+    """
+}
+
+// Reads a printed report back, as each headline with the indented lines that it stands above.
+fn read_findings(text: Str) -> List<(Text, Text)> {
+  var findings = List<(Text, Text)>()
+  paragraphs = text.split_text("\n\n").list()
+  for paragraph in paragraphs[..paragraphs.size - 1] {
+    reason = paragraph.lines().filter_map(line => line.strip_prefix("  ")).join("\n")
+    for line in paragraph.lines() {
+      if not line.starts_with("  ") { findings.push((line, reason)) }
+    }
+  }
+
+  findings
+}
+
+test "a report prints each finding once, above its own reason" {
+  for seed in 0..2000 {
+    report = analyze(random_model(seed, 8))
+    var expected = List<(Text, Text)>()
+    for empty in report.empty_types {
+      expected.push(
+        (
+          empty.headline(),
+          match empty.path.first() {
+            some(step) => "{step.value}"
+            none => "{empty.contradiction.value}"
+          },
+        )
+      )
+    }
+
+    for found in report.unreachable_limits {
+      expected.push(
+        (
+          found.headline(),
+          match found.cause {
+            :tight_cycle(cycle) => "{cycle.value}"
+            :other_type_is_empty(empty) => empty.headline()
+            :other_side_allows_none(other) => "Each {other.each} has at most 0 {found.side.each}."
+          },
+        )
+      )
+    }
+
+    expect read_findings("{report}").sorted() == expected.sorted()
+  }
 }
 
 fn knock_on_effects() -> Model {
