@@ -1,5 +1,6 @@
 // Models for the tests.
 
+import big { Nat }
 import random
 import ./model { Bounds, Model, Side }
 
@@ -38,7 +39,7 @@ pub fn random_model(seed: Int, max_types: Int) -> Model {
   for number in 0..rng.below(2 * type_count + 2) {
     first = rng.below(type_count)
     second = rng.below(type_count)
-    links = hidden[first] * hidden[second] / hidden[first].gcd(hidden[second]) * (1 + rng.below(2))
+    links = common_multiple(hidden[first], hidden[second]) * (1 + rng.below(2))
     model.relate(
       "r{number}",
       Side { each: "T{first}", has: bounds_near(links / hidden[first], edit rng) },
@@ -49,8 +50,35 @@ pub fn random_model(seed: Int, max_types: Int) -> Model {
   model
 }
 
+// A satisfiable model of 24 to 72 types. Most relationships join types that are close in number, so
+// there are cycles of many lengths.
+pub fn everyday_model(seed: Int) -> Model {
+  var rng = random.new(seed)
+  type_count = 24 + rng.below(49)
+  hidden = List.filled_by(type_count, _ => 1 + rng.below(12))
+  var model = Model(List.filled_by(type_count, number => "T{number}"))
+  for number in 0..type_count + rng.below(2 * type_count) {
+    first = rng.below(type_count)
+    second = (first + rng.below(6)) % type_count
+    links = common_multiple(hidden[first], hidden[second])
+    model.relate(
+      "r{number}",
+      Side { each: "T{first}", has: bounds_around(links / hidden[first], edit rng) },
+      Side { each: "T{second}", has: bounds_around(links / hidden[second], edit rng) },
+    )
+  }
+
+  model
+}
+
+fn common_multiple(a: Int, b: Int) -> Int { a * b / a.gcd(b) }
+
 fn bounds_near(fitting: Int, edit rng: random.Rng) -> Bounds {
   count = if rng.below(10) == 0 { rng.below(5) } else { fitting }
+  bounds_around(count, edit rng)
+}
+
+fn bounds_around(count: Int, edit rng: random.Rng) -> Bounds {
   match rng.below(8) {
     0 | 1 => :exactly(count)
     2 => :at_least(count)
@@ -58,4 +86,8 @@ fn bounds_near(fitting: Int, edit rng: random.Rng) -> Bounds {
     4 => :any_number
     else => :between(max(count - rng.below(2), 0), count + rng.below(2))
   }
+}
+
+pub fn small(count: Nat) -> Int {
+  count.to_integer().to_int() else panic("the tests' models are small")
 }

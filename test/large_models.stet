@@ -83,7 +83,7 @@ fn dominoes(count: Int) -> Model {
 
 data WrongAnswer { shape: Text }
 
-fn measure(shape: Str, model: Model, empty: Int, unreachable: Int?) {
+fn measure(shape: Str, model: Model, empty: Int, unreachable: Int?, may_fall_back: Bool = false) {
   start = Clock.monotonic()
   report = analyze(model)
   text = "{report}"
@@ -94,6 +94,7 @@ fn measure(shape: Str, model: Model, empty: Int, unreachable: Int?) {
   )
 
   if report.empty_types.size != empty { fail WrongAnswer { shape } }
+  if not (report.populations.are_smallest or may_fall_back) { fail WrongAnswer { shape } }
   if unreachable is some(count) and report.unreachable_limits.size != count {
     fail WrongAnswer { shape }
   }
@@ -113,7 +114,7 @@ fn main() -> u8 {
   measure("tight tangle", tangle(broad, 0), 0, none)
   measure("broken tangle", broken_tangle(broad), broad, 0)
   measure("star", star(broad), 0, broad - 1)
-  measure("doubling", doubling(deep), 0, 0)
+  measure("doubling", doubling(deep), 0, 0, may_fall_back: true)
   measure("tight ring", ring(deep, 2), 0, 2 * deep)
   measure("broken ring", ring(deep, 3), deep, 0)
   measure("dominoes", dominoes(deep), deep, 0)

@@ -1,9 +1,8 @@
 // Compares the package with a search through every small population, and links up real records to
 // try its suggestions. Nothing here reasons about ratios or cycles.
 
-import big { Nat }
 import ../cardinality { End, Model, Populations, Relationship, analyze, populations_for }
-import ../internal/samples { random_model }
+import ../internal/samples { random_model, small }
 
 // The models here have at most 3 types, and whatever they allow shows within this many records.
 const most_records = 30
@@ -68,10 +67,6 @@ fn stuck_limits(model: Model, rules: [Plain], workable: [[Int; 3]]) -> List<Text
   }
 
   stuck
-}
-
-fn small(count: Nat) -> Int {
-  count.to_integer().to_int() else panic("the tests' models are small")
 }
 
 fn expect_smallest(populations: Populations, candidates: [[Int; 3]]) {

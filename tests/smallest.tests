@@ -1,0 +1,93 @@
+// Populations that are called the smallest are proved to be. These show that everyday models do get
+// them, and that the fallback's numbers are never passed off as the smallest.
+
+import ../cardinality { End, Model, Populations, Side, analyze, populations_for }
+import ../internal/samples { everyday_model, model_of, small }
+
+// Adds one record at a time wherever a limit is unmet. It only ends if the wanted types are
+// possible.
+fn count_up(model: Model, wanted: [Text]) -> List<Int> {
+  var records = Map.of(model.types.keys(), name => (name, Int(wanted.has(name))))
+  loop {
+    var is_settled = true
+    for _, relationship in model.relationships {
+      for end in End.all {
+        (near, far) = (relationship.side(end), relationship.side(end.other()))
+        while is_short(near, records[near.each], far, records[far.each]) {
+          records[far.each] += 1
+          is_settled = false
+        }
+      }
+    }
+
+    if is_settled { return records.values() }
+  }
+}
+
+// Whether the far side has too few records to take the links that the near side must have.
+fn is_short(near: Side, near_records: Int, far: Side, far_records: Int) -> Bool {
+  partners = if near.each == far.each { near_records - 1 } else { near_records }
+  near.has.min() * near_records > min(far.has.max() else partners, partners) * far_records
+}
+
+fn counts(populations: Populations) -> List<Int> { populations.records.values().map(small) }
+
+test "models of dozens of types get the smallest populations" {
+  for seed in 0..100 {
+    model = everyday_model(seed)
+    names = model.types.keys()
+    suggested = analyze(model).populations
+    expect suggested.are_smallest
+    expect counts(suggested) == count_up(model, names)
+
+    wanted = [names[seed % names.size], names[0]]
+    chosen = populations_for(model, wanted)
+    expect chosen.are_smallest
+    expect counts(chosen) == count_up(model, wanted)
+  }
+}
+
+test "a few types get the smallest populations, even if that takes thousands of small steps" {
+  model = model_of([
+    ("ab", "A", :exactly(59), "B", :exactly(61)),
+    ("bc", "B", :exactly(47), "C", :exactly(53)),
+  ])
+
+  suggested = analyze(model).populations
+  expect suggested.are_smallest
+  expect counts(suggested) == [61 * 53, 59 * 53, 59 * 47]
+}
+
+test "so do 200 types that hand a demand from one to the next, in either order" {
+  is_forward = each(true, false)
+  var model = Model(List.filled_by(200, number => "T{number}"))
+  for number in 1..200 {
+    (from, to) = if is_forward { (number - 1, number) } else { (number, number - 1) }
+    model.relate(
+      "r{number}",
+      Side { each: "T{from}", has: :exactly(2) },
+      Side { each: "T{to}", has: :exactly(1) },
+    )
+  }
+
+  suggested = analyze(model).populations
+  expect suggested.are_smallest
+  (least, most) = if is_forward { ("T0", "T199") } else { ("T199", "T0") }
+  expect small(suggested.records[least]) == 1
+  expect suggested.records[most] == suggested.records[least].shl(199)
+}
+
+test "one group that falls back spoils the claim to be smallest, whatever comes before or after" {
+  model = model_of([
+    ("before", "Y", :exactly(1), "Z", :exactly(1)),
+    ("needed", "Z", :at_least(1), "A", :any_number),
+    ("ab", "A", :exactly(1_000_003), "B", :exactly(1_000_033)),
+    ("bc", "B", :exactly(1_000_037), "C", :exactly(1_000_039)),
+    ("needs", "C", :exactly(1), "D", :at_most(1)),
+    ("after", "D", :exactly(1), "E", :exactly(1)),
+  ])
+
+  expect not analyze(model).populations.are_smallest
+  expect not populations_for(model, ["Y"]).are_smallest
+  expect populations_for(model, ["D"]).are_smallest
+}
