@@ -19,7 +19,15 @@ pub fn Bounds.max(self) -> Int? {
 }
 
 // Whether some number of links is within these bounds, and neither bound is negative.
-pub fn Bounds.is_valid(self) -> Bool { 0 <= @min() <= (@max() else @min()) }
+pub fn Bounds.is_valid(self) -> Bool {
+  claim result == match self {
+    :exactly(count) | :at_least(count) | :at_most(count) => count >= 0
+    :between(least, most) => 0 <= least <= most
+    :any_number => true
+  }
+
+  0 <= @min() <= (@max() else @min())
+}
 
 // One side of a relationship. `Side { each: "Team", has: :at_least(3) }` says that each team is
 // linked to at least three records of the other side's type.
