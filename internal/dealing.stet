@@ -59,17 +59,12 @@ proof fn next_turn(at: Int, records: Int) {
   } else {
     lap(at + 1, records) == lap(at, records) + 1 and turn(at + 1, records) == 0
   }
-
-  laps_and_turns(at, records)
-  laps_and_turns(at + 1, records)
 }
 
 proof fn laps_within_bounds(total: Int, records: Int, bound: Int) {
   require total >= 0, records >= 1
   claim if bound * records <= total { bound <= lap(total, records) }
   claim if total <= bound * records { lap(total, records) + Int(turn(total, records) > 0) <= bound }
-
-  laps_and_turns(total, records)
 }
 
 // The first `count` links between two types. The first side takes runs and the second takes turns,
@@ -97,7 +92,6 @@ proof fn share_of_runs(first: Int, second: Int, total: Int, count: Int, record: 
   if count > 0 {
     share_of_runs(first, second, total, count - 1, record)
     run_is_owned(count - 1, record, first, total)
-    run_is_owned(count - 1, record + 1, first, total)
   }
 }
 
@@ -107,10 +101,8 @@ proof fn share_of_turns(first: Int, second: Int, total: Int, count: Int, record:
     == lap(count, second) + Int(record < turn(count, second))
   decreases count
 
-  laps_and_turns(count, second)
   if count > 0 {
     share_of_turns(first, second, total, count - 1, record)
-    laps_and_turns(count - 1, second)
     next_turn(count - 1, second)
   }
 }
@@ -120,13 +112,9 @@ proof fn run_repeats_no_turn(first: Int, second: Int, total: Int, earlier: Int, 
   claim run_owner(earlier, first, total) != run_owner(later, first, total)
     or turn(earlier, second) != turn(later, second)
 
+  // Two links with the same turn are at least a lap apart, and no run is longer than that.
   owner = run_owner(earlier, first, total)
-  run_is_owned(earlier, 0, first, total)
-  run_is_owned(earlier, owner, first, total)
-  run_is_owned(later, owner + 1, first, total)
   run_within_bounds(owner, first, total, second)
-  laps_and_turns(earlier, second)
-  laps_and_turns(later, second)
 }
 
 proof fn links_between_obey(relationship: Relationship, first: Int, second: Int, total: Int) {
@@ -138,12 +126,8 @@ proof fn links_between_obey(relationship: Relationship, first: Int, second: Int,
   claim side_obeys(relationship.second, :second, second, links)
   claim are_distinct(links)
 
-  prove if total > 0 { first >= 1 and second >= 1 }
   prove every at in 0..total {
     0 <= links[at].first < first and 0 <= links[at].second < second
-  } by {
-    run_is_owned(at, 0, first, total)
-    laps_and_turns(at, second)
   }
 
   prove every record in 0..first {
@@ -158,8 +142,6 @@ proof fn links_between_obey(relationship: Relationship, first: Int, second: Int,
     allows(relationship.second.has, link_count(links, :second, record))
   } by {
     share_of_turns(first, second, total, total, record)
-    laps_within_bounds(total, second, relationship.second.has.min())
-    laps_within_bounds(total, second, relationship.second.has.max() else 0)
   }
 
   prove every later in 0..total {
@@ -195,8 +177,6 @@ spec fn links_within(records: Int, count: Int) -> [Link] {
 proof fn laps_stop_short(at: Int, records: Int) {
   require records >= 1, 0 <= at < records * records - records
   claim 0 <= lap(at, records) < records - 1 and 0 <= turn(at, records) < records
-
-  laps_and_turns(at, records)
 }
 
 proof fn share_within(records: Int, count: Int, record: Int) {
@@ -232,8 +212,6 @@ proof fn links_within_obey(relationship: Relationship, records: Int, total: Int)
     0 <= links[at].first < records
       and 0 <= links[at].second < records
       and links[at].first != links[at].second
-  } by {
-    laps_stop_short(at, records)
   }
 
   prove every record in 0..records {
@@ -244,15 +222,6 @@ proof fn links_within_obey(relationship: Relationship, records: Int, total: Int)
     laps_within_bounds(total, records, records - 1)
     laps_within_bounds(total, records, relationship.first.has.min())
     laps_within_bounds(total, records, relationship.first.has.max() else 0)
-    laps_within_bounds(total, records, relationship.second.has.min())
-    laps_within_bounds(total, records, relationship.second.has.max() else 0)
-  }
-
-  prove every later in 0..total {
-    every earlier in 0..later { links[earlier] != links[later] }
-  } by {
-    laps_and_turns(earlier, records)
-    laps_and_turns(later, records)
   }
 }
 
@@ -300,16 +269,6 @@ spec fn dealt(populations: Populations, model: Model) -> Dataset {
   }
 }
 
-proof fn dealt_population(populations: Populations, model: Model, name: Text) {
-  claim population(dealt(populations, model), name) == count_in(populations.records, name)
-}
-
-proof fn dealt_links_are_found(populations: Populations, model: Model, name: Text) {
-  require model.relationships.has(name)
-  claim links_in(dealt(populations, model), name)
-    == dealt_links(populations, name, model.relationships[name])
-}
-
 proof fn dealt_data_is_built(populations: Populations, model: Model) {
   require satisfy_bounds(populations, model)
 
@@ -318,8 +277,6 @@ proof fn dealt_data_is_built(populations: Populations, model: Model) {
 
   prove every name: Text {
     population(dataset, name) == count_in(populations.records, name)
-  } by {
-    dealt_population(populations, model, name)
   }
 
   prove every name, relationship in model.relationships {
@@ -339,7 +296,6 @@ proof fn dealt_data_is_built(populations: Populations, model: Model) {
       )
       and are_plain(links, relationship)
   } by {
-    dealt_links_are_found(populations, model, name)
     dealt_links_obey(populations, model, name)
   }
 }

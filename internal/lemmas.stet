@@ -126,7 +126,6 @@ proof fn contradiction_is_empty(model: Model, dataset: Dataset, chain: Chain) {
 
   declared_steps_hold(model, dataset, chain.steps)
   inequalities_multiply(chain.steps, dataset)
-  prove population(dataset, chain.steps[chain.steps.size - 1].from) == 0
 
   // Each type along the chain needs the next, so all of them are empty with the last.
   prove every at in 0..chain.steps.size { population(dataset, chain.steps[at].from) == 0 } by {
@@ -253,7 +252,4 @@ proof fn explained_type_is_declared(model: Model, empty: EmptyType) {
   claim model.types.has(empty.name)
 
   if empty.path.size > 0 { step_joins_declared_types(model, empty.path[0].value) }
-  prove every step in empty.contradiction.steps { model.types.has(step.from) } by {
-    step_joins_declared_types(model, step.value)
-  }
 }

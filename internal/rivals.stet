@@ -15,16 +15,6 @@ spec fn partner_at(link: Link, end: End) -> Int {
   if end is :first { link.second } else { link.first }
 }
 
-proof fn one_link_to_each_partner(links: [Link], end: End, record: Int, partner: Int) {
-  require are_distinct(links)
-  claim links_to_partner(links, end, record, partner) <= 1
-  decreases links.size
-
-  if links.size > 0 {
-    one_link_to_each_partner(links[..links.size - 1], end, record, partner)
-  }
-}
-
 proof fn one_more_partner(links: [Link], end: End, record: Int, partner: Int) {
   require partner >= 0
   claim links_to_partners_below(links, end, record, partner + 1)
@@ -46,7 +36,9 @@ proof fn links_need_partners(links: [Link], end: End, partners: Int, is_one_type
   if partners > 0 {
     links_need_partners(links, end, partners - 1, is_one_type)
     one_more_partner(links, end, 0, partners - 1)
-    one_link_to_each_partner(links, end, 0, partners - 1)
+
+    // No link is repeated, so each partner accounts for at most one.
+    prove links_to_partner(links, end, 0, partners - 1) <= 1
   }
 }
 
@@ -59,8 +51,6 @@ proof fn plain_data_meets_step(model: Model, dataset: Dataset, step: Step) {
   declared_step_holds(model, dataset, step)
   if population(dataset, step.from) > 0 {
     links_need_partners(links, step.end, partners, step.from == step.to)
-    prove every link in links { 0 <= partner_at(link, step.end) < partners }
-    prove links_to_partners_below(links, step.end, 0, partners) == link_count(links, step.end, 0)
     prove link_count(links, step.end, 0) >= step.min
   }
 }
@@ -93,7 +83,6 @@ proof fn plain_data_is_no_smaller(model: Model, dataset: Dataset, populations: P
     plain_data_meets_step(model, dataset, step)
   }
 
-  prove rival.meets_steps(model)
   prove every name in model.types {
     count_in(populations.records, name) <= population(dataset, name)
   }

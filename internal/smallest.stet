@@ -95,15 +95,6 @@ pub spec fn are_forced(sizes: [Nat], network: Network, has_records: [Bool]) -> B
   }
 }
 
-proof fn met_step_is_met_arc(rival: Rival, model: Model, arc: Arc) {
-  require rival.meets_steps(model), arc.is_declared_in(model)
-  claim rival.meets_arc(arc)
-
-  prove rival.count_of(arc.step.from, model) == rival.count(arc.from)
-  prove rival.count_of(arc.step.to, model) == rival.count(arc.to)
-  prove step_is_met(arc.step.value, rival.count(arc.from), rival.count(arc.to))
-}
-
 pub proof fn forced_sizes_are_fewest(
   populations: Populations,
   model: Model,
@@ -122,9 +113,5 @@ pub proof fn forced_sizes_are_fewest(
 
   prove every rival: Rival {
     if rival.meets_steps(model) { rival.meets_arcs(network) }
-  } by {
-    prove every arc in network.arcs { rival.meets_arc(arc) } by {
-      met_step_is_met_arc(rival, model, arc)
-    }
   }
 }
