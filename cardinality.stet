@@ -111,6 +111,9 @@ pub fn populations_for(model: Model, wanted: [Text]) -> Populations fails ModelE
     fail empty
   }
 
+  // An empty type that slipped past would only panic below, which no claim would notice.
+  prove every name in wanted { why_empty[model.types.position(name) else 0] is none }
+
   suggested = suggest(model, network, balance, find_needed_types(model, network, wanted))
   if not suggested.fit(model) { panic("the suggested populations break a bound") }
   if not wanted.all(name => suggested.has_records(name)) { panic("a wanted type has no records") }

@@ -6,7 +6,9 @@ import big { Nat }
 pub type Ratio { pub readonly numerator: Nat, pub readonly denominator: Nat }
 
 pub spec fn Ratio.is_exactly(self, top: Int, bottom: Int) -> Bool {
-  bottom >= 1 and @numerator.value() * bottom == top * @denominator.value()
+  bottom >= 1
+    and @denominator.value() >= 1
+    and @numerator.value() * bottom == top * @denominator.value()
 }
 
 pub fn Ratio.new(numerator: Int, denominator: Int) -> Ratio {

@@ -71,7 +71,9 @@ pub fn suggest(
 }
 
 fn by_name(model: Model, sizes: [Nat]) -> Map<Text, Nat> {
-  claim every name in model.types { result.get(name) == sizes.get(number_of(model, name)) }
+  claim every number in 0..model.types.size {
+    result.get(model.types.key_at(number)) == sizes.get(number)
+  }
 
   var records = Map<Text, Nat>()
   for name in model.types { records[name] = sizes[number_of(model, name)] }
