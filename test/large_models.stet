@@ -3,7 +3,7 @@
 // It can be given two numbers: how many types the broad models have, and how many the deep ones
 // have, where a single chain runs through every type.
 
-import cardinality { Bounds, Model, Side, analyze }
+import cardinality { Bounds, Model, Side, analyze, populations_for }
 import random
 
 fn numbered_types(count: Int) -> Model { Model(List.filled_by(count, number => "T{number}")) }
@@ -100,6 +100,14 @@ fn measure(shape: Str, model: Model, empty: Int, unreachable: Int?, may_fall_bac
   }
 }
 
+// Asking for every type of a satisfiable model gives the populations that its report does.
+fn measure_request(shape: Str, model: Model) {
+  start = Clock.monotonic()
+  suggested = populations_for(model, model.types.keys())
+  Console.print("{shape}, asking for every type: {Clock.monotonic() - start}")
+  if suggested != analyze(model).populations { fail WrongAnswer { shape } }
+}
+
 fn main() -> u8 {
   (broad, deep) = match Env.args().map(arg => arg.to_int()) {
     [] => (10_000, 3000)
@@ -118,5 +126,6 @@ fn main() -> u8 {
   measure("tight ring", ring(deep, 2), 0, 2 * deep)
   measure("broken ring", ring(deep, 3), deep, 0)
   measure("dominoes", dominoes(deep), deep, 0)
+  measure_request("loose tangle", tangle(broad, 1))
   0
 }
