@@ -2,7 +2,8 @@
 
 ## Open questions
 - Can one relationship link the same two records twice, or a record to itself? SPEC.md doesn't say.
-  No finding depends on it, and the suggested populations are large enough to need neither.
+  No finding depends on it, and the suggested populations are large enough to need neither. If
+  either is allowed, smaller populations than the "smallest" may work.
 - Is a minimum above its own maximum an impossibility to report, or a typing mistake? It's refused
   as a mistake, when the relationship is declared.
 - Is "no maximum" a limit that can go unreached? It's reported as one when every record is held to
@@ -16,6 +17,10 @@
 5. Nothing is missed: each type is either reported as empty or given records, and each of its limits
    that isn't reported can be reached.
 6. An optional relationship never forces its target type to have records.
+7. If I'm told that populations are the smallest, no data with those types can do with fewer.
+8. The model that's analyzed is the one that I declared, with nothing renamed, changed or lost.
+9. Asking for populations only fails over a type that I asked for, and for a reason that's true.
+10. In a printed report, each finding stands above the reason that explains it.
 
 ## Other rules
 - Names are compared exactly, so `Team` and `team` are different types. A relationship may have the
@@ -27,3 +32,5 @@
   may not be the shortest. Repairing it can bring another to light.
 - A suggestion has the fewest links that its records allow, so a relationship that's optional on both
   sides gets none.
+- If several wanted types are at fault, `populations_for` names the first that isn't declared, or else
+  the first that must be empty. Asking for a type twice is the same as asking once.

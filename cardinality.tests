@@ -243,6 +243,7 @@ test "an empty type is reported wherever it stands among those asked for" {
   expect populations_for(model, ["City", "Badge"]) fails EmptyType { name: "Badge", .. }
   expect populations_for(model, ["Badge", "City"]) fails EmptyType { name: "Badge", .. }
   expect populations_for(model, ["City", "City", "Person"]) fails EmptyType { name: "Person", .. }
-  expect populations_for(model, ["Badge", "Town"]) fails ModelError.unknown_type("Town")
+  expect populations_for(model, ["Badge", "Person"]) fails EmptyType { name: "Badge", .. }
+  expect populations_for(model, ["Badge", "Town", "Village"]) fails ModelError.unknown_type("Town")
   expect populations_for(model, ["City", "City"]) == populations_for(model, ["City"])
 }
