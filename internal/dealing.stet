@@ -101,10 +101,7 @@ proof fn share_of_turns(first: Int, second: Int, total: Int, count: Int, record:
     == lap(count, second) + Int(record < turn(count, second))
   decreases count
 
-  if count > 0 {
-    share_of_turns(first, second, total, count - 1, record)
-    next_turn(count - 1, second)
-  }
+  if count > 0 { share_of_turns(first, second, total, count - 1, record) }
 }
 
 proof fn run_repeats_no_turn(first: Int, second: Int, total: Int, earlier: Int, later: Int) {
@@ -125,10 +122,6 @@ proof fn links_between_obey(relationship: Relationship, first: Int, second: Int,
   claim side_obeys(relationship.first, :first, first, links)
   claim side_obeys(relationship.second, :second, second, links)
   claim are_distinct(links)
-
-  prove every at in 0..total {
-    0 <= links[at].first < first and 0 <= links[at].second < second
-  }
 
   prove every record in 0..first {
     allows(relationship.first.has, link_count(links, :first, record))
@@ -206,13 +199,6 @@ proof fn links_within_obey(relationship: Relationship, records: Int, total: Int)
   claim side_obeys(relationship.first, :first, records, links)
   claim side_obeys(relationship.second, :second, records, links)
   claim are_distinct(links) and every link in links { link.first != link.second }
-
-  prove if total > 0 { records >= 1 }
-  prove every at in 0..total {
-    0 <= links[at].first < records
-      and 0 <= links[at].second < records
-      and links[at].first != links[at].second
-  }
 
   prove every record in 0..records {
     allows(relationship.first.has, link_count(links, :first, record))

@@ -250,6 +250,4 @@ proof fn step_joins_declared_types(model: Model, step: Step) {
 proof fn explained_type_is_declared(model: Model, empty: EmptyType) {
   require empty.follows_from(model)
   claim model.types.has(empty.name)
-
-  if empty.path.size > 0 { step_joins_declared_types(model, empty.path[0].value) }
 }

@@ -37,7 +37,6 @@ pub fn suggest(
 
   var sizes = least_partners(network, has_records), are_smallest = true
   for group in reverse 0..balance.groups.count {
-    invariant sizes.size == has_records.size
     invariant if are_smallest { are_forced(sizes, network, has_records) }
 
     members = balance.groups.members(group)
