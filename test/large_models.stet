@@ -1,4 +1,5 @@
-// Times the analysis of large models of several shapes, and fails if an answer is wrong.
+// Times the analysis of large models of several shapes, and fails if an answer is wrong or
+// far too slow.
 //
 // It can be given two numbers: how many types the broad models have, and how many the deep ones
 // have, where a single chain runs through every type.
@@ -50,6 +51,19 @@ fn star(count: Int) -> Model {
   model
 }
 
+// The hub is at exact ratios to two types, which are slow to size, and loosely tied to all the
+// rest.
+fn restless_hub(count: Int) -> Model {
+  var model = numbered_types(count)
+  link(edit model, 0, :exactly(997), 1, :exactly(991))
+  link(edit model, 0, :exactly(983), 2, :exactly(977))
+  for spoke in 3..count {
+    link(edit model, 0, :between(1, 5), spoke, :between(1, 1_000_000))
+  }
+
+  model
+}
+
 // Each type has twice the records of the next, so the populations have `count` bits.
 fn doubling(count: Int) -> Model {
   var model = numbered_types(count)
@@ -82,17 +96,23 @@ fn dominoes(count: Int) -> Model {
 }
 
 data WrongAnswer { shape: Text }
+data TooSlow { shape: Text }
+
+// The slowest shape needs a few seconds, so this leaves room for a much slower machine.
+const time_limit = 60s
 
 fn measure(shape: Str, model: Model, empty: Int, unreachable: Int?, may_fall_back: Bool = false) {
   start = Clock.monotonic()
   report = analyze(model)
   text = "{report}"
+  elapsed = Clock.monotonic() - start
   Console.print(
-    "{shape}: {Clock.monotonic() - start}, {report.empty_types.size} empty, "
+    "{shape}: {elapsed}, {report.empty_types.size} empty, "
       + "{report.unreachable_limits.size} unreachable, {text.size} bytes of text, "
       + "smallest: {report.populations.are_smallest}"
   )
 
+  if elapsed > time_limit { fail TooSlow { shape } }
   if report.empty_types.size != empty { fail WrongAnswer { shape } }
   if not (report.populations.are_smallest or may_fall_back) { fail WrongAnswer { shape } }
   if unreachable is some(count) and report.unreachable_limits.size != count {
@@ -122,6 +142,7 @@ fn main() -> u8 {
   measure("tight tangle", tangle(broad, 0), 0, none)
   measure("broken tangle", broken_tangle(broad), broad, 0)
   measure("star", star(broad), 0, broad - 1)
+  measure("restless hub", restless_hub(broad), 0, 0, may_fall_back: true)
   measure("doubling", doubling(deep), 0, 0, may_fall_back: true)
   measure("tight ring", ring(deep, 2), 0, 2 * deep)
   measure("broken ring", ring(deep, 3), deep, 0)
