@@ -1,0 +1,56 @@
+// Shows that the work of an analysis grows in step with a model that has no long chains. Every step
+// of exact arithmetic allocates, so bytes stand in for time, and are the same on every run.
+
+import random
+import sim
+import ../cardinality { Bounds, Model, Side, analyze }
+
+// How three types limit each other. Whole numbers for the last two take very many steps to reach.
+type Core = loose | exact | nearly_tight
+
+fn link(edit model: Model, first: Int, first_has: Bounds, second: Int, second_has: Bounds) {
+  model.relate(
+    "r{model.relationships.size}",
+    Side { each: "T{first}", has: first_has },
+    Side { each: "T{second}", has: second_has },
+  )
+}
+
+// A core, and `width` more types, each tied to one of the first `hub_count` by `spoke_has`.
+fn wide_model(core: Core, hub_count: Int, spoke_has: Bounds, width: Int) -> Model {
+  var model = Model(List.filled_by(3 + width, number => "T{number}"))
+  n = 1_000_000
+  match core {
+    :loose => link(edit model, 0, :between(2, 3), 1, :between(5, 7))
+    :exact => {
+      link(edit model, 0, :exactly(n + 3), 1, :exactly(n + 33))
+      link(edit model, 0, :exactly(n + 37), 2, :exactly(n + 39))
+    }
+    :nearly_tight => {
+      link(edit model, 0, :at_least(n + 1), 1, :at_most(n))
+      link(edit model, 1, :at_least(n - 1), 0, :at_most(n))
+      link(edit model, 2, :at_least(n + 1), 0, :any_number)
+    }
+  }
+
+  var rng = random.new(hub_count)
+  for spoke in 3..3 + width {
+    link(edit model, rng.below(min(hub_count, spoke)), :between(1, 5), spoke, spoke_has)
+  }
+
+  model
+}
+
+fn work_of(model: Model) -> Int {
+  sim.bytes_allocated(() => { expect analyze(model).is_satisfiable() })
+}
+
+test "a model that's ten times as wide takes at most twenty times the work" {
+  (core, hub_count) = (each(Core.all), each(1, 3, 30, 1000))
+
+  // Spokes that grow with their hub, spokes that never have to, and two kinds that don't need it.
+  spoke_has: Bounds = each(:between(1, 5), :between(1, Int.max_value()), :any_number, :at_most(9))
+  narrow = work_of(wide_model(core, hub_count, spoke_has, 100))
+  wide = work_of(wide_model(core, hub_count, spoke_has, 1000))
+  expect wide <= 20 * narrow
+}
