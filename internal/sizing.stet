@@ -14,10 +14,13 @@ import ./smallest {
   Rival, are_fewest_links, are_forced, forced_sizes_are_fewest, has_fewest_records, least_total,
 }
 
-// How many types a group may visit before it falls back on its weights. Neither number can make an
-// answer wrong, only larger.
+// A group may make this many visits to its types, plus this many sweeps of them all, before it
+// falls back on its weights. None of these numbers can make an answer wrong, only larger.
 const base_visits = 10_000
-const visits_per_type = 100
+const sweeps = 100
+
+// A visit counts once more for each of this many arcs that it has to look at.
+const arcs_per_visit = 16
 
 // `has_records` says which types to populate. None of them may be empty, and it has to include
 // every type that they need.
@@ -124,8 +127,12 @@ fn settle(edit sizes: List<Nat>, network: Network, balance: Balance, group: Size
     queued.add(member)
   }
 
-  for _ in 0..base_visits + visits_per_type * members.size {
+  var visits_left = base_visits + sweeps * members.sum(member => visit_cost(network, member))
+  while visits_left > 0 {
+    decreases visits_left
+
     from = queue.pop_front() else return true
+    visits_left -= visit_cost(network, from)
     queued.swap_remove(from)
     for number in network.leaving[from] {
       arc = network.arcs[number]
@@ -135,6 +142,10 @@ fn settle(edit sizes: List<Nat>, network: Network, balance: Balance, group: Size
   }
 
   false
+}
+
+fn visit_cost(network: Network, type_number: Size) -> Int {
+  1 + network.leaving[type_number].size / arcs_per_visit
 }
 
 // Makes an arc's target as large as its ratio demands, and returns whether that changed it.
