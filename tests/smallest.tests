@@ -91,3 +91,15 @@ test "one group that falls back spoils the claim to be smallest, whatever comes 
   expect not populations_for(model, ["Y"]).are_smallest
   expect populations_for(model, ["D"]).are_smallest
 }
+
+test "exact ratios don't multiply the populations of the types around them" {
+  model = model_of([
+    ("ab", "A", :exactly(89), "B", :exactly(97)),
+    ("bc", "B", :exactly(79), "C", :exactly(83)),
+    ("ad", "A", :between(30, 31), "D", :between(6, 7)),
+    ("de", "D", :between(24, 25), "E", :between(10, 11)),
+    ("ef", "E", :between(20, 25), "F", :between(12, 13)),
+  ])
+
+  expect counts(analyze(model).populations) == count_up(model, model.types.keys())
+}
