@@ -21,6 +21,17 @@ pub fn model_of(rows: [(Str, Str, Bounds, Str, Bounds)]) -> Model {
   model
 }
 
+pub fn numbered_types(count: Int) -> Model { Model(List.filled_by(count, number => "T{number}")) }
+
+// Relates two of the types that `numbered_types` declared.
+pub fn link(edit model: Model, first: Int, first_has: Bounds, second: Int, second_has: Bounds) {
+  model.relate(
+    "r{model.relationships.size}",
+    Side { each: "T{first}", has: first_has },
+    Side { each: "T{second}", has: second_has },
+  )
+}
+
 // The model in SPEC.md, whose teams have at least 3 members.
 pub fn teams(team_size: Bounds) -> Model {
   model_of([

@@ -3,22 +3,15 @@
 
 import random
 import sim
-import ../cardinality { Bounds, Model, Side, analyze }
+import ../cardinality { Bounds, Model, analyze }
+import ../internal/samples { link, numbered_types }
 
 // How three types limit each other. Whole numbers for the last two take very many steps to reach.
 type Core = loose | exact | nearly_tight
 
-fn link(edit model: Model, first: Int, first_has: Bounds, second: Int, second_has: Bounds) {
-  model.relate(
-    "r{model.relationships.size}",
-    Side { each: "T{first}", has: first_has },
-    Side { each: "T{second}", has: second_has },
-  )
-}
-
 // A core, and `width` more types, each tied to one of the first `hub_count` by `spoke_has`.
 fn wide_model(core: Core, hub_count: Int, spoke_has: Bounds, width: Int) -> Model {
-  var model = Model(List.filled_by(3 + width, number => "T{number}"))
+  var model = numbered_types(3 + width)
   n = 1_000_000
   match core {
     :loose => link(edit model, 0, :between(2, 3), 1, :between(5, 7))

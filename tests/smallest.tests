@@ -1,8 +1,9 @@
 // Populations that are called the smallest are proved to be. These show that everyday models do get
-// them, and that the fallback's numbers are never passed off as the smallest.
+// them, and that the fallback's numbers are workable but never passed off as the smallest.
 
-import ../cardinality { End, Model, Populations, Side, analyze, populations_for }
-import ../internal/samples { everyday_model, model_of, small }
+import random
+import ../cardinality { Bounds, End, Model, Populations, Side, analyze, populations_for }
+import ../internal/samples { everyday_model, link, model_of, numbered_types, small }
 
 // Adds one record at a time wherever a limit is unmet. It only ends if the wanted types are
 // possible.
@@ -102,4 +103,62 @@ test "exact ratios don't multiply the populations of the types around them" {
   ])
 
   expect counts(analyze(model).populations) == count_up(model, model.types.keys())
+}
+
+// A model of 5 to 100 types, and populations that are known to fit it. Each is a product of three
+// factors, and shares two with its parent's, so limits are small though the populations aren't.
+fn model_with_known_answer(seed: Int) -> (Model, List<Int>) {
+  var rng = random.new(seed)
+  type_count = 5 + rng.below(96)
+  var model = numbered_types(type_count)
+  var factors: List<List<Int>> = [List.filled_by(3, _ => 20 + rng.below(80))]
+  var known: List<Int> = [product(factors[0])], parents: List<Int> = [0]
+  for child in 1..type_count {
+    parent = rng.below(child)
+    parents.push(parent)
+    factors.push(copy factors[parent])
+    factors[child][rng.below(3)] = 20 + rng.below(80)
+    known.push(product(factors[child]))
+
+    if rng.below(2) == 0 {
+      // Each side has less than one link of room.
+      links = (2 + rng.below(60)) * known[parent]
+      link(edit model, parent, around(links, known[parent]), child, around(links, known[child]))
+    } else {
+      // This is an exact ratio if it leads straight back, and else may close a longer tight cycle.
+      force_ratio(edit model, known, parent, child)
+      force_ratio(
+        edit model,
+        known,
+        child,
+        if rng.below(2) == 0 { parent } else { parents[parent] },
+      )
+    }
+  }
+
+  (model, known)
+}
+
+fn product(factors: [Int]) -> Int { factors[0] * factors[1] * factors[2] }
+
+fn around(links: Int, records: Int) -> Bounds { :between(links / records, links / records + 1) }
+
+fn force_ratio(edit model: Model, known: [Int], from: Int, to: Int) {
+  common = known[from].gcd(known[to])
+  link(edit model, from, :at_least(known[to] / common), to, :at_most(known[from] / common))
+}
+
+test "no type gets more records than it has in populations that are known to fit" {
+  var fallbacks = 0
+  for seed in 0..100 {
+    (model, known) = model_with_known_answer(seed)
+    suggested = analyze(model).populations
+    for at, count in suggested.records.values() {
+      expect count.to_integer().to_int() is some(records) and records <= known[at]
+    }
+
+    if not suggested.are_smallest { fallbacks += 1 }
+  }
+
+  expect fallbacks >= 20
 }
