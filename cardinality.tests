@@ -201,7 +201,7 @@ test "populations can outgrow an Int" {
   expect "{analyze(model).populations.records["C"]}" == "1" + "0".repeat(24)
 }
 
-test "a group that would take too long to settle gets a multiple of its exact weights" {
+test "exact ratios that would take too long to settle get a multiple of their proportions" {
   model = model_of([
     ("ab", "A", :exactly(1_000_003), "B", :exactly(1_000_033)),
     ("bc", "B", :exactly(1_000_037), "C", :exactly(1_000_039)),
@@ -213,6 +213,21 @@ test "a group that would take too long to settle gets a multiple of its exact we
   expect not suggested.are_smallest
   expect "{suggested.records["A"]}" == "{2 * 1_000_033 * 1_000_039}"
   expect "{suggested.records["D"]}" == "{4 * 1_000_003 * 1_000_037}"
+}
+
+test "a nearly tight cycle that would take too long to settle gets a multiple of its weights" {
+  n = 1_000_000
+  model = model_of([
+    ("there", "A", :at_least(n + 1), "B", :at_most(n)),
+    ("back", "B", :at_least(n - 1), "A", :at_most(n)),
+    ("needed", "Z", :at_least(2 * n + 1), "A", :any_number),
+    ("needs", "B", :exactly(2), "D", :at_most(1)),
+  ])
+
+  suggested = analyze(model).populations
+  expect not suggested.are_smallest
+  expect "{suggested.records["A"]}" == "{3 * n}"
+  expect "{suggested.records["D"]}" == "{6 * (n + 1)}"
 }
 
 test "only the wanted types and what they need get records" {

@@ -5,7 +5,7 @@
 // disassembly, which notices a cycle as soon as it closes.
 
 import graph { Components }
-import ./network { Network }
+import ./network { Arc, Network }
 import ./ratio { Ratio }
 
 // In a group that has no contradiction, weights[to] ≥ ratio × weights[from] for every arc within
@@ -30,6 +30,14 @@ pub fn Balance.of(network: Network) -> Balance {
   }
 
   Balance { groups, weights: search.weights, contradictions }
+}
+
+// An arc is tight if the weights meet its ratio exactly. Since they satisfy every ratio, a cycle's
+// product is 1 just when all of its arcs are tight.
+pub fn Balance.is_tight(self, arc: Arc) -> Bool {
+  @groups.labels[arc.from] == @groups.labels[arc.to]
+    and arc.ratio is some(ratio)
+    and @weights[arc.from].mul(ratio) == @weights[arc.to]
 }
 
 // The arcs in `raised_by` form a forest, in which a type's weight is exactly its parent's times the

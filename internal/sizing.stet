@@ -2,9 +2,11 @@
 //
 // Every limit only pushes a population up, so raising each to what the others demand arrives at the
 // smallest solution. That can take exponentially long, as finding the smallest is NP-hard. So a
-// group of types that doesn't settle soon is given a multiple of its exact weights instead.
+// group of types that doesn't settle soon goes on in longer strides, which the proofs don't follow.
+// If that fails too, it's given a multiple of its exact weights, which can be far too large.
 
 import big { Nat }
+import graph { Components }
 import ./balance { Balance }
 import ./model { Model }
 import ./network { Arc, Network, number_of }
@@ -15,7 +17,7 @@ import ./smallest {
 }
 
 // A group may make this many visits to its types, plus this many sweeps of them all, before it
-// falls back on its weights. None of these numbers can make an answer wrong, only larger.
+// gives up on settling. None of these numbers can make an answer wrong, only larger.
 const base_visits = 10_000
 const sweeps = 100
 
@@ -38,6 +40,7 @@ pub fn suggest(
   claim if result.are_smallest { has_fewest_records(result, model) }
   claim are_fewest_links(result.links, result.records, model)
 
+  tight_sets = network.graph_where(arc => balance.is_tight(arc)).strongly_connected_components()
   var sizes = least_partners(network, has_records), are_smallest = true
   for group in reverse 0..balance.groups.count {
     invariant if are_smallest { are_forced(sizes, network, has_records) }
@@ -46,9 +49,11 @@ pub fn suggest(
     if not has_records[members[0]] { continue }
 
     floors = members.map(member => sizes[member])
-    if not settle(edit sizes, network, balance, group) {
+    if not settle(edit sizes, network, balance, group, strides: Map()) {
       are_smallest = false
-      for at, size in scaled_weights(balance, members, floors) { sizes[members[at]] = size }
+      if not settle(edit sizes, network, balance, group, strides_of(members, balance, tight_sets)) {
+        for at, size in scaled_weights(balance, members, floors) { sizes[members[at]] = size }
+      }
     }
 
     // Only now is the group final, so that it can make its demands on later ones.
@@ -113,11 +118,20 @@ fn least_partners(network: Network, has_records: [Bool]) -> List<Nat> {
   sizes
 }
 
-// Raises a group's populations until the ratios within it hold. Returns false if it gives up.
-fn settle(edit sizes: List<Nat>, network: Network, balance: Balance, group: Size) -> Bool {
+// Raises a group's populations until the ratios within it hold. Returns false if it gives up. A
+// type that has a stride is only raised to multiples of it.
+fn settle(
+  edit sizes: List<Nat>,
+  network: Network,
+  balance: Balance,
+  group: Size,
+  strides: Map<Size, Nat>,
+) -> Bool {
   claim sizes.size == old sizes.size
   claim every rival: Rival {
-    if rival.meets_arcs(network) and rival.is_at_least(old sizes) { rival.is_at_least(sizes) }
+    if strides.is_empty() and rival.meets_arcs(network) and rival.is_at_least(old sizes) {
+      rival.is_at_least(sizes)
+    }
   }
 
   members = balance.groups.members(group)
@@ -137,7 +151,12 @@ fn settle(edit sizes: List<Nat>, network: Network, balance: Balance, group: Size
     for number in network.leaving[from] {
       arc = network.arcs[number]
       if balance.groups.labels[arc.to] != group { continue }
-      if raise(edit sizes, arc) and queued.add(arc.to) { queue.push_back(arc.to) }
+      if not raise(edit sizes, arc) { continue }
+      if strides.get(arc.to) is some(stride) {
+        sizes[arc.to] = ceil_div(sizes[arc.to], stride).mul(stride)
+      }
+
+      if queued.add(arc.to) { queue.push_back(arc.to) }
     }
   }
 
@@ -162,19 +181,40 @@ fn raise(edit sizes: List<Nat>, arc: Arc) -> Bool {
   true
 }
 
-// The smallest multiple of the members' weights that's whole, and that reaches each one's floor.
-fn scaled_weights(balance: Balance, members: [u32], floors: [Nat]) -> List<Nat> {
-  weights = members.map(member => balance.weights[member])
-  var common = nat(1)
-  for weight in weights {
-    common = common.mul(ceil_div(weight.denominator, common.gcd(weight.denominator)))
+// Tight cycles hold the types of each tight set in fixed proportions. So their populations can only
+// be multiples of the smallest whole numbers in those proportions, which are their strides.
+fn strides_of(members: [u32], balance: Balance, tight_sets: Components) -> Map<Size, Nat> {
+  var strides = Map<Size, Nat>()
+  for member in members {
+    if strides.has(member) { continue }
+    tight_set = tight_sets.members(tight_sets.labels[member])
+    for at, stride in whole_weights(balance, tight_set) { strides[tight_set[at]] = stride }
   }
 
-  whole = weights.map(weight => weight.numerator.mul(ceil_div(common, weight.denominator)))
+  strides
+}
+
+// The smallest multiple of the members' weights that's whole, and that reaches each one's floor.
+fn scaled_weights(balance: Balance, members: [u32], floors: [Nat]) -> List<Nat> {
+  whole = whole_weights(balance, members)
   var factor = nat(1)
   for at, floor in floors { factor = larger(factor, ceil_div(floor, whole[at])) }
 
   whole.map(size => size.mul(factor))
+}
+
+// The smallest whole numbers that are in the proportions of the members' weights.
+fn whole_weights(balance: Balance, members: [u32]) -> List<Nat> {
+  weights = members.map(member => balance.weights[member])
+  var multiple = nat(1), divisor = nat(0)
+  for weight in weights {
+    multiple = multiple.mul(ceil_div(weight.denominator, multiple.gcd(weight.denominator)))
+    divisor = divisor.gcd(weight.numerator)
+  }
+
+  weights.map(
+    weight => ceil_div(weight.numerator, divisor).mul(ceil_div(multiple, weight.denominator))
+  )
 }
 
 fn larger(a: Nat, b: Nat) -> Nat {

@@ -5,7 +5,7 @@ import ./balance { Balance }
 import ./chain { Chain, explained }
 import ./empty_types { EmptyType }
 import ./model { End, Model, Side }
-import ./network { Arc, Network, number_of }
+import ./network { Network, number_of }
 
 pub type Limit = minimum | maximum
 
@@ -111,8 +111,7 @@ pub fn find_unreachable_limits(
   found
 }
 
-// An arc is tight if the weights meet its ratio exactly. Since they satisfy every ratio, a cycle's
-// product is 1 just when all of its arcs are tight.
+// The cycles whose ratios multiply to exactly 1.
 type TightCycles {
   tight: Graph,
   // The tight arcs that lie on a cycle of them, by relationship and end, and by the types they
@@ -125,23 +124,17 @@ type TightCycles {
 }
 
 fn TightCycles.of(network: Network, balance: Balance, why_empty: [EmptyType?]) -> TightCycles {
-  tight = network.graph_where(arc => why_empty[arc.from] is none and is_tight(arc, balance))
+  tight = network.graph_where(arc => why_empty[arc.from] is none and balance.is_tight(arc))
   labels = tight.strongly_connected_components().labels
   var arc_across = Map<(Text, End), Size>(), arc_between = Map<(Int, Int), Size>()
   for number, arc in network.arcs {
-    if labels[arc.from] == labels[arc.to] and is_tight(arc, balance) {
+    if labels[arc.from] == labels[arc.to] and balance.is_tight(arc) {
       arc_across[(arc.step.relationship, arc.step.end)] = number
       arc_between[(arc.from, arc.to)] = number
     }
   }
 
   TightCycles { tight, arc_across, arc_between, known: List.filled(network.arcs.size, none) }
-}
-
-fn is_tight(arc: Arc, balance: Balance) -> Bool {
-  balance.groups.labels[arc.from] == balance.groups.labels[arc.to]
-    and arc.ratio is some(ratio)
-    and balance.weights[arc.from].mul(ratio) == balance.weights[arc.to]
 }
 
 // Returns a tight cycle that crosses a relationship from the given end, if there is one.
