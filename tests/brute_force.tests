@@ -112,11 +112,11 @@ test "findings and populations agree with trying every small population" {
 }
 
 // Deals out links so that both sides' shares are as even as they can be.
-fn deal_links(count: Int, first: Int, second: Int, is_one_type: Bool) -> List<(Int, Int)> {
+fn deal_links(count: Int, first: Int, second: Int, is_one_type: Bool) -> List<[Int; 2]> {
   List.filled_by(count, at => {
-    if is_one_type { return (at % first, (at + 1 + at / first) % first) }
+    if is_one_type { return [at % first, (at + 1 + at / first) % first] }
     lap = at / (first * second / first.gcd(second))
-    (at % first, (at + lap) % second)
+    [at % first, (at + lap) % second]
   })
 }
 
@@ -127,19 +127,95 @@ test "the suggested records can really be linked within every bound" {
     for name, relationship in model.relationships {
       rule = plain(model, relationship)
       is_one_type = rule.types[0] == rule.types[1]
-      sizes = rule.types.map(at => small(suggested.records.value_at(at)))
+      sizes = sizes_in(rule, suggested.records.values().map(small))
       links = deal_links(small(suggested.links[name]), sizes[0], sizes[1], is_one_type)
-      expect Set.of(links).size == links.size
-      expect not (is_one_type and links.any(link => link.0 == link.1))
-
-      for side in 0..2 {
-        var counts = List.filled(sizes[side], 0)
-        for link in links {
-          counts[if side == 0 { link.0 } else { link.1 }] += 1
-        }
-
-        expect counts.all(count => rule.mins[side] <= count <= (rule.maxes[side] else count))
-      }
+      expect_within_bounds(rule, sizes, links)
     }
   }
 }
+
+fn link_counts(links: [[Int; 2]], side: Int, records: Int) -> List<Int> {
+  var counts = List.filled(records, 0)
+  for link in links { counts[link[side]] += 1 }
+  counts
+}
+
+// The links are plain, and every record on both sides has a number of them that it may.
+fn expect_within_bounds(rule: Plain, sizes: [Int; 2], links: [[Int; 2]]) {
+  expect Set.of(links).size == links.size
+  expect not (rule.types[0] == rule.types[1] and links.any(link => link[0] == link[1]))
+  for side in 0..2 {
+    counts = link_counts(links, side, sizes[side])
+    expect counts.all(count => rule.mins[side] <= count <= (rule.maxes[side] else count))
+  }
+}
+
+// Gives record 0 of one side just `goal` links. Each link that it gains or loses is traded with
+// another copy of the data, so every other relationship only has to be copied.
+fn expect_reached(rule: Plain, sizes: [Int; 2], total: Int, side: Int, goal: Int) {
+  dealt = deal_links(total, sizes[0], sizes[1], rule.types[0] == rule.types[1])
+  counts = link_counts(dealt, side, sizes[side])
+  is_gaining = goal > counts[0]
+  copies = 1 + (goal - counts[0]).abs()
+  var links = List.filled_by(copies * total, at => {
+    [dealt[at % total][0] + at / total * sizes[0], dealt[at % total][1] + at / total * sizes[1]]
+  })
+
+  for number in 1..copies {
+    spare = counts.find_where(
+      count => count != if is_gaining { some(rule.mins[side]) } else { rule.maxes[side] }
+    )
+    trader = number * sizes[side] + (spare else panic("some record has room"))
+    (giver, taker) = if is_gaining { (trader, 0) } else { (0, trader) }
+    moved = links.find_where(link => link[side] == giver) else panic("the giver has a link")
+    links[moved][side] = taker
+  }
+
+  expect_within_bounds(rule, [copies * sizes[0], copies * sizes[1]], links)
+  expect links.count(link => link[side] == 0) == goal
+}
+
+test "a real record can reach each limit that isn't reported" {
+  var tried = 0
+  for seed in 0..400 {
+    model = random_model(seed, 3)
+    report = analyze(model)
+    rules = model.relationships.map((_, relationship) => plain(model, relationship))
+    workable = workable_sizes(model.types.size, rules)
+    for at, rule in rules {
+      for side, end in End.all {
+        (own, least, most) = (rule.types[side], rule.mins[side], rule.maxes[side])
+        if most == least or not report.populations.has_records(model.types.key_at(own)) { continue }
+
+        name = model.relationships.key_at(at)
+        reported =
+          report.unreachable_limits.filter(found => found.relationship == name and found.end == end)
+        if not reported.any(found => found.limit is :maximum) {
+          sizes = workable.first_where(each => link_range(rule, each).1 > least * each[own])
+            else panic("some data has a link more than the minimums need")
+          expect_reached(
+            rule,
+            sizes_in(rule, sizes),
+            link_range(rule, sizes).1,
+            side,
+            most else least + 9,
+          )
+          tried += 1
+        }
+
+        if not reported.any(found => found.limit is :minimum) {
+          sizes = workable.first_where(
+            each => each[own] > 0
+              and (most is not some(max) or link_range(rule, each).0 < max * each[own])
+          ) else panic("some data has a link fewer than the maximums allow")
+          expect_reached(rule, sizes_in(rule, sizes), link_range(rule, sizes).0, side, least)
+          tried += 1
+        }
+      }
+    }
+  }
+
+  expect tried >= 1000
+}
+
+fn sizes_in(rule: Plain, sizes: [Int]) -> [Int; 2] { [sizes[rule.types[0]], sizes[rule.types[1]]] }
