@@ -8,6 +8,13 @@
   as a mistake, when the relationship is declared.
 - Is "no maximum" a limit that can go unreached? It's reported as one when every record is held to
   its minimum, since the model then promises room that isn't there.
+- How large may a "workable" suggestion be? If a cycle's ratios multiply to almost exactly 1, as
+  10,001:10,000 and 9,999:10,000 do, its types and those around them can get thousands of times the
+  records that they need, or far more. `are_smallest` is then false, but a printed report only says
+  that the populations work. It could warn instead, or the caller could choose a longer search.
+- Should a printed reason name the sides of a type's relationship with itself? It now reads "each
+  Person has at least 2 Person and each Person has at most 1 Person", and only a finding's `end` says
+  which side is meant. Saying "parents" and "children" would need a name for each side.
 
 ## Rules that must always hold
 1. If I'm told that a type must be empty, no finite data that obeys my model has a record of it.
