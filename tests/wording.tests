@@ -143,3 +143,21 @@ test "a model whose only type is empty suggests nothing" {
   model = model_of([("parenthood", "Person", :exactly(2), "Person", :at_most(1))])
   expect "{analyze(model)}".ends_with("\n\nNo type can have any records.")
 }
+
+test "a count in the thousands is written like the limit beside it" {
+  model = model_of([
+    ("seating", "Hall", :between(1000, 2000), "Seat", :exactly(1)),
+    ("inventory", "Seat", :exactly(1), "Hall", :exactly(1000)),
+  ])
+
+  expect "{analyze(model)}" == """
+    In seating, each Hall always has 1000 links, never its maximum of 2000.
+      In seating, each Hall has at least 1000 Seat and each Seat has at most 1 Hall, so 1000 × Hall ≤ 1 × Seat.
+      In inventory, each Seat has at least 1 Hall and each Hall has at most 1000 Seat, so 1 × Seat ≤ 1000 × Hall.
+      That gives 1000 × Hall ≤ 1000 × Hall, so a single link away from any of these limits would break it.
+
+    These populations work.
+      Records: Hall 1, Seat 1000
+      Links: seating 1000, inventory 1000
+    """
+}
