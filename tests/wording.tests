@@ -161,3 +161,32 @@ test "a count in the thousands is written like the limit beside it" {
       Links: seating 1000, inventory 1000
     """
 }
+
+// Its report has every kind of sentence that can hold a number as large as `count`. None of its
+// names has a digit.
+fn model_with_limits_near(count: Int) -> Model {
+  model_of([
+    ("seating", "Hall", :between(count, count + 1), "Seat", :exactly(1)),
+    ("inventory", "Seat", :exactly(1), "Hall", :exactly(count)),
+    ("mentoring", "Tutor", :at_least(count), "Tutor", :between(count - 1, count)),
+    ("parenthood", "Person", :at_least(count + 1), "Person", :at_most(count)),
+    ("holder", "Badge", :at_least(count), "Person", :any_number),
+  ])
+}
+
+test "numbers of every length are written in plain digits" {
+  report = analyze(model_with_limits_near(Int(10).pow(each(0..=18))))
+  texts = report.empty_types.map(empty => "{empty}")
+    + report.unreachable_limits.map(found => "{found}")
+    + ["{report}"]
+  for text in texts {
+    words = text.words().list()
+    for at, word in words {
+      if not word.bytes.any(byte => byte.is_digit()) { continue }
+      expect word.trim_suffix(",").trim_suffix(".").bytes.all(byte => byte.is_digit())
+
+      // A space would be a separator too.
+      expect not words[at - 1].bytes.any(byte => byte.is_digit())
+    }
+  }
+}
