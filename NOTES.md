@@ -41,3 +41,4 @@
   sides gets none.
 - If several wanted types are at fault, `populations_for` names the first that isn't declared, or else
   the first that must be empty. Asking for a type twice is the same as asking once.
+- Every number is printed in plain digits, with no separators.

@@ -79,6 +79,11 @@ pub fn explained(headline: Str, reason: Str) -> Text {
   "{headline}\n  {reason.replace("\n", "\n  ")}"
 }
 
+// `with_noun` would put commas in the number.
+pub fn link_or_links(count: Int) -> Str {
+  if count == 1 { "link" } else { "links" }
+}
+
 pub spec fn product_of_mins(steps: [Frozen<Step>]) -> Int {
   last = steps.last() else return 1
   product_of_mins(steps[..steps.size - 1]) * last.min

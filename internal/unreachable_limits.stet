@@ -2,7 +2,7 @@
 
 import graph { Components, Graph }
 import ./balance { Balance }
-import ./chain { Chain, explained }
+import ./chain { Chain, explained, link_or_links }
 import ./empty_types { EmptyType }
 import ./model { End, Model, Side }
 import ./network { Network, number_of }
@@ -48,7 +48,7 @@ pub fn UnreachableLimit.headline(self) -> Text {
     (:maximum, none) => "though it has no maximum"
   }
 
-  links = @forced_count.with_noun("link", "links")
+  links = "{@forced_count} {link_or_links(@forced_count)}"
   "In {@relationship}, each {@side.each} always has {links}, {missed}."
 }
 
