@@ -1,4 +1,4 @@
-import ../cardinality { Model, analyze }
+import ../cardinality { Bounds, Model, analyze }
 import ../internal/samples { model_of, random_model, teams }
 
 test "a contradiction is written once, under the types on it" {
@@ -189,4 +189,50 @@ test "numbers of every length are written in plain digits" {
       expect not words[at - 1].bytes.any(byte => byte.is_digit())
     }
   }
+}
+
+test "opposite relationships of a type with itself are told apart" {
+  (first, second, step): (Bounds, Bounds, Str) = each(
+    (
+      :at_least(2),
+      :at_most(1),
+      "each Person has at least 2 outgoing links and each Person has at most 1 incoming link",
+    ),
+    (
+      :at_most(1),
+      :at_least(2),
+      "each Person has at least 2 incoming links and each Person has at most 1 outgoing link",
+    ),
+  )
+
+  expect "{analyze(model_of([("parenthood", "Person", first, "Person", second)]))}" == """
+    Person must be empty.
+      In parenthood, {step}, so 2 × Person ≤ 1 × Person.
+      That gives 2 × Person ≤ 1 × Person, which only holds if there's no Person.
+
+    No type can have any records.
+    """
+}
+
+test "each unreachable limit of a type with itself says which side it's on" {
+  model = model_of([("reports_to", "Employee", :between(0, 1), "Employee", :between(1, 5))])
+  expect "{analyze(model)}" == """
+    In reports_to, each Employee always has 1 outgoing link, never its minimum of 0.
+    In reports_to, each Employee always has 1 incoming link, never its maximum of 5.
+      In reports_to, each Employee has at least 1 incoming link and each Employee has at most 1 outgoing link, so 1 × Employee ≤ 1 × Employee.
+      That gives 1 × Employee ≤ 1 × Employee, so a single link away from any of these limits would break it.
+
+    These populations work.
+      Records: Employee 2
+      Links: reports_to 2
+    """
+}
+
+test "so does the side that allows no links" {
+  report = analyze(model_of([("knows", "Person", :between(0, 3), "Person", :exactly(0))]))
+  expect report.unreachable_limits.size == 1
+  expect "{report.unreachable_limits[0]}" == """
+    In knows, each Person always has 0 outgoing links, never its maximum of 3.
+      Each Person has at most 0 incoming links.
+    """
 }
