@@ -12,9 +12,6 @@
   10,001:10,000 and 9,999:10,000 do, its types and those around them can get thousands of times the
   records that they need, or far more. `are_smallest` is then false, but a printed report only says
   that the populations work. It could warn instead, or the caller could choose a longer search.
-- Should a printed reason name the sides of a type's relationship with itself? It now reads "each
-  Person has at least 2 Person and each Person has at most 1 Person", and only a finding's `end` says
-  which side is meant. Saying "parents" and "children" would need a name for each side.
 
 ## Rules that must always hold
 1. If I'm told that a type must be empty, no finite data that obeys my model has a record of it.
@@ -28,12 +25,12 @@
 8. The model that's analyzed is the one that I declared, with nothing renamed, changed or lost.
 9. Asking for populations only fails over a type that I asked for, and for a reason that's true.
 10. In a printed report, each finding stands above the reason that explains it.
+11. From any printed limit I can tell which side of which relationship it is, and it's the side on
+    which I declared it.
 
 ## Other rules
 - Names are compared exactly, so `Team` and `team` are different types. A relationship may have the
   same name as a type.
-- A relationship of a type with itself has a direction. Its first side counts the links that leave a
-  record, and its second counts those that arrive.
 - The limits on an empty type's own records aren't listed as unreachable.
 - Types whose populations limit each other both ways get one contradicting cycle between them, which
   may not be the shortest. Repairing it can bring another to light.

@@ -10,9 +10,11 @@ pub data Step { relationship: Text, end: End, from: Text, min: Int, to: Text, ma
 
 pub Step is Shown {
   fn text(self) -> Text {
-    need = "In {@relationship}, each {@from} has at least {@min} {@to}"
+    least = side_count(@min, @end, @from, @to)
+    need = "In {@relationship}, each {@from} has at least {least}"
     max = @max else return "{need}."
-    "{need} and each {@to} has at most {max} {@from}, so {@min} × {@from} ≤ {max} × {@to}."
+    most = side_count(max, @end.other(), @to, @from)
+    "{need} and each {@to} has at most {most}, so {@min} × {@from} ≤ {max} × {@to}."
   }
 }
 
@@ -77,6 +79,21 @@ pub Chain is Shown {
 // Puts a reason under its headline, indented.
 pub fn explained(headline: Str, reason: Str) -> Text {
   "{headline}\n  {reason.replace("\n", "\n  ")}"
+}
+
+// What each record on one side has, as in "3 Person". Where both sides are the same type, its name
+// can't say which side is meant, so this gives the links' direction instead.
+pub fn side_count(count: Int, end: End, own_type: Str, other_type: Str) -> Text {
+  if own_type == other_type { directed_links(count, end) } else { "{count} {other_type}" }
+}
+
+pub fn directed_links(count: Int, end: End) -> Text {
+  direction = match end {
+    :first => "outgoing"
+    :second => "incoming"
+  }
+
+  "{count} {direction} {link_or_links(count)}"
 }
 
 // `with_noun` would put commas in the number.

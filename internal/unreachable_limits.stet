@@ -2,7 +2,7 @@
 
 import graph { Components, Graph }
 import ./balance { Balance }
-import ./chain { Chain, explained, link_or_links }
+import ./chain { Chain, directed_links, explained, link_or_links, side_count }
 import ./empty_types { EmptyType }
 import ./model { End, Model, Side }
 import ./network { Network, number_of }
@@ -37,7 +37,8 @@ pub fn UnreachableLimit.reason(self) -> Text {
   match @cause {
     :tight_cycle(cycle) => "{cycle.value}"
     :other_type_is_empty(empty) => "{empty}"
-    :other_side_allows_none(other) => "Each {other.each} has at most 0 {@side.each}."
+    :other_side_allows_none(other) =>
+      "Each {other.each} has at most {side_count(0, @end.other(), other.each, @side.each)}."
   }
 }
 
@@ -48,8 +49,22 @@ pub fn UnreachableLimit.headline(self) -> Text {
     (:maximum, none) => "though it has no maximum"
   }
 
-  links = "{@forced_count} {link_or_links(@forced_count)}"
+  links = if @is_in_self_relationship() {
+    directed_links(@forced_count, @end)
+  } else {
+    "{@forced_count} {link_or_links(@forced_count)}"
+  }
+
   "In {@relationship}, each {@side.each} always has {links}, {missed}."
+}
+
+fn UnreachableLimit.is_in_self_relationship(self) -> Bool {
+  match @cause {
+    // No cycle that's found visits a type twice, so a step from a type to itself is a whole cycle.
+    :tight_cycle(cycle) => cycle.steps.size == 1
+    :other_type_is_empty(empty) => empty.name == @side.each
+    :other_side_allows_none(other) => other.each == @side.each
+  }
 }
 
 // Checks the explanation against the model alone, without trusting the search that found it.

@@ -16,9 +16,9 @@ test "a contradiction is written once, under the types on it" {
 test "a tight cycle is written once, under the limits that it puts out of reach" {
   model = model_of([("mentoring", "Tutor", :between(2, 4), "Tutor", :at_most(2))])
   expect "{analyze(model)}" == """
-    In mentoring, each Tutor always has 2 links, never its maximum of 4.
-    In mentoring, each Tutor always has 2 links, never its minimum of 0.
-      In mentoring, each Tutor has at least 2 Tutor and each Tutor has at most 2 Tutor, so 2 × Tutor ≤ 2 × Tutor.
+    In mentoring, each Tutor always has 2 outgoing links, never its maximum of 4.
+    In mentoring, each Tutor always has 2 incoming links, never its minimum of 0.
+      In mentoring, each Tutor has at least 2 outgoing links and each Tutor has at most 2 incoming links, so 2 × Tutor ≤ 2 × Tutor.
       That gives 2 × Tutor ≤ 2 × Tutor, so a single link away from any of these limits would break it.
 
     These populations work.
@@ -34,12 +34,12 @@ test "two tight cycles from one type each explain their own limits" {
   ])
 
   expect "{analyze(model)}" == """
-    In mentoring, each Tutor always has 2 links, never its maximum of 4.
-      In mentoring, each Tutor has at least 2 Tutor and each Tutor has at most 2 Tutor, so 2 × Tutor ≤ 2 × Tutor.
+    In mentoring, each Tutor always has 2 outgoing links, never its maximum of 4.
+      In mentoring, each Tutor has at least 2 outgoing links and each Tutor has at most 2 incoming links, so 2 × Tutor ≤ 2 × Tutor.
       That gives 2 × Tutor ≤ 2 × Tutor, so a single link away from any of these limits would break it.
 
-    In review, each Tutor always has 1 link, never its maximum of 3.
-      In review, each Tutor has at least 1 Tutor and each Tutor has at most 1 Tutor, so 1 × Tutor ≤ 1 × Tutor.
+    In review, each Tutor always has 1 outgoing link, never its maximum of 3.
+      In review, each Tutor has at least 1 outgoing link and each Tutor has at most 1 incoming link, so 1 × Tutor ≤ 1 × Tutor.
       That gives 1 × Tutor ≤ 1 × Tutor, so a single link away from any of these limits would break it.
 
     These populations work.
@@ -85,6 +85,10 @@ test "a report prints each finding once, above its own reason" {
           match found.cause {
             :tight_cycle(cycle) => "{cycle.value}"
             :other_type_is_empty(empty) => empty.headline()
+            :other_side_allows_none(other) if other.each == found.side.each => {
+              direction = if found.end == :first { "incoming" } else { "outgoing" }
+              "Each {other.each} has at most 0 {direction} links."
+            }
             :other_side_allows_none(other) => "Each {other.each} has at most 0 {found.side.each}."
           },
         )
