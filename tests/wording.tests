@@ -1,4 +1,4 @@
-import ../cardinality { Bounds, Model, analyze }
+import ../cardinality { Bounds, Model, analyze, populations_for }
 import ../internal/samples { model_of, random_model, teams }
 
 test "a contradiction is written once, under the types on it" {
@@ -239,4 +239,39 @@ test "so does the side that allows no links" {
     In knows, each Person always has 0 outgoing links, never its maximum of 3.
       Each Person has at most 0 incoming links.
     """
+}
+
+// The cycle's ratios multiply to almost exactly 1. It can be met with 20520 records of A.
+fn nearly_tight_ring() -> Model {
+  model_of([
+    ("r1", "A", :at_least(52), "B", :at_most(73)),
+    ("r2", "B", :at_least(27), "C", :at_most(14)),
+    ("r3", "C", :at_least(17), "D", :at_most(72)),
+    ("r4", "D", :at_least(57), "E", :at_most(32)),
+    ("r5", "E", :at_least(45), "A", :at_most(26)),
+  ])
+}
+
+test "a report warns that its populations may be far too large" {
+  report = analyze(nearly_tight_ring())
+  expect not report.populations.are_smallest
+  expect "{report}" == """
+    These populations work.
+      Records: A 1310715, B 933660, C 1800630, D 425152, E 757302
+      Links: r1 68157180, r2 25208820, r3 30610710, r4 24233664, r5 34078590
+      Much smaller populations may also work: the search for the smallest was cut short.
+    """
+}
+
+test "populations that are printed by themselves carry the warning too" {
+  expect "{populations_for(nearly_tight_ring(), ["A"])}" == """
+    Records: A 1310715, B 933660, C 1800630, D 425152, E 757302
+    Links: r1 68157180, r2 25208820, r3 30610710, r4 24233664, r5 34078590
+    Much smaller populations may also work: the search for the smallest was cut short.
+    """
+}
+
+test "the smallest populations carry no warning" {
+  model = model_of([("membership", "Team", :at_least(3), "Person", :exactly(1))])
+  expect "{populations_for(model, ["Team"])}" == "Records: Team 1, Person 3\nLinks: membership 3"
 }
