@@ -1,5 +1,5 @@
-import ../cardinality { Bounds, Model, analyze, populations_for }
-import ../internal/samples { model_of, random_model, teams }
+import ../cardinality { Bounds, Model, Populations, analyze, populations_for }
+import ../internal/samples { link, model_of, random_model, teams }
 
 test "a contradiction is written once, under the types on it" {
   expect "{analyze(teams(:at_least(3)))}" == """
@@ -274,4 +274,41 @@ test "populations that are printed by themselves carry the warning too" {
 test "the smallest populations carry no warning" {
   model = model_of([("membership", "Team", :at_least(3), "Person", :exactly(1))])
   expect "{populations_for(model, ["Team"])}" == "Records: Team 1, Person 3\nLinks: membership 3"
+}
+
+const warning = "Much smaller populations may also work: the search for the smallest was cut short."
+
+// Expects that the text ends with the populations' Records and Links, and then any warning.
+fn expect_warning_unless_smallest(text: Str, populations: Populations, indent: Str) {
+  lines = text.lines()
+  warnings = if populations.are_smallest { 0 } else { 1 }
+  expect text.count(warning) == warnings
+  expect lines[lines.size - 2 - warnings].starts_with("{indent}Records: ")
+  expect lines[lines.size - 1 - warnings].starts_with("{indent}Links: ")
+  if warnings == 1 { expect lines[lines.size - 1] == "{indent}{warning}" }
+}
+
+test "printed populations carry the warning just when they aren't known to be the smallest" {
+  var printed = Map<Bool, Int>()
+  for seed in 0..100 {
+    // These exact ratios are slow to size, so they cut the search short unless they're empty.
+    var model = random_model(seed, 8)
+    if seed % 2 == 0 and model.types.size >= 3 {
+      link(edit model, 0, :exactly(1_000_003), 1, :exactly(1_000_033))
+      link(edit model, 1, :exactly(1_000_037), 2, :exactly(1_000_039))
+    }
+
+    report = analyze(model)
+    possible = model.types.keys().filter(name => report.populations.has_records(name))
+    chosen = populations_for(model, possible.last_items(1))
+    expect_warning_unless_smallest("{chosen}", chosen, "")
+    if possible.is_empty() {
+      expect not "{report}".contains(warning)
+    } else {
+      expect_warning_unless_smallest("{report}", report.populations, "  ")
+      printed.increment(report.populations.are_smallest)
+    }
+  }
+
+  expect printed[true] >= 10 and printed[false] >= 10
 }
