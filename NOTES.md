@@ -8,10 +8,6 @@
   as a mistake, when the relationship is declared.
 - Is "no maximum" a limit that can go unreached? It's reported as one when every record is held to
   its minimum, since the model then promises room that isn't there.
-- How large may a "workable" suggestion be? If a cycle's ratios multiply to almost exactly 1, as
-  10,001:10,000 and 9,999:10,000 do, its types and those around them can get thousands of times the
-  records that they need, or far more. `are_smallest` is then false, but a printed report only says
-  that the populations work. It could warn instead, or the caller could choose a longer search.
 
 ## Rules that must always hold
 1. If I'm told that a type must be empty, no finite data that obeys my model has a record of it.
@@ -27,6 +23,7 @@
 10. In a printed report, each finding stands above the reason that explains it.
 11. From any printed limit I can tell which side of which relationship it is, and it's the side on
     which I declared it.
+12. Printed populations carry a warning exactly when they aren't known to be the smallest.
 
 ## Other rules
 - Names are compared exactly, so `Team` and `team` are different types. A relationship may have the
@@ -34,6 +31,7 @@
 - The limits on an empty type's own records aren't listed as unreachable.
 - Types whose populations limit each other both ways get one contradicting cycle between them, which
   may not be the shortest. Repairing it can bring another to light.
+- There's no option for a longer search for the smallest populations.
 - A suggestion has the fewest links that its records allow, so a relationship that's optional on both
   sides gets none.
 - If several wanted types are at fault, `populations_for` names the first that isn't declared, or else

@@ -15,7 +15,11 @@ pub data Populations {
 }
 
 pub Populations is Shown {
-  fn text(self) -> Text { "Records: {listed(@records)}\nLinks: {listed(@links)}" }
+  fn text(self) -> Text {
+    counts = "Records: {listed(@records)}\nLinks: {listed(@links)}"
+    if @are_smallest { return counts }
+    "{counts}\nMuch smaller populations may also work: the search for the smallest was cut short."
+  }
 }
 
 fn listed(counts: Map<Text, Nat>) -> Text {
