@@ -19,6 +19,16 @@ None.
 11. From any printed limit I can tell which side of which relationship it is, and it's the side on
     which I declared it.
 12. Printed populations carry a warning exactly when they aren't known to be the smallest.
+13. If I'm told that a plan works, I can really link up the suggested populations, within every bound
+    of my model and my plan.
+14. If I'm told that a plan can't be met, no data with plain links meets it. The reason uses only
+    limits that I declared or planned, and its arithmetic is exact.
+15. If I'm given a type's most records, some data with plain links that obeys my model and my plan has
+    that many, and none has more.
+16. Unless I'm told that more may be needed, raising each maximum that's too low to the number that
+    I'm given repairs my plan in one go.
+17. Giving up on a plan never counts as "can't be met", and a plan in which every type is planned
+    exactly is always settled.
 
 ## Other rules
 - Names are compared exactly, so `Team` and `team` are different types. A relationship may have the
@@ -37,3 +47,13 @@ None.
   the first that must be empty. Asking for a type twice is the same as asking once.
 - Every number is printed in plain digits, with no separators.
 - Names are printed as they were given.
+- A plan is read in order, and is refused at its first entry that's at fault. A type that's named twice
+  is at fault at its second entry, even if both have the same bounds.
+- If several types with planned minimums must be empty, the first in the plan is given. The order of a
+  plan that's accepted changes nothing else.
+- "More may be needed" is printed whenever the search for what the minimums force was cut short, even
+  if that was among types with no planned maximum.
+- A plan that can't be met only counts as such once a chain of steps shows it. Until then it isn't
+  settled.
+- A type's most records are only "not known" if the search was cut short for it, or for a type that it
+  needs.
