@@ -3,6 +3,7 @@
 import big { Nat }
 import random
 import ./model { Bounds, Model, Side }
+import ./plan { Planned }
 
 // Builds a model from rows of a relationship's name and its two sides, declaring types as they
 // appear.
@@ -38,6 +39,19 @@ pub fn teams(team_size: Bounds) -> Model {
     ("membership", "Team", team_size, "Person", :exactly(1)),
     ("leadership", "Person", :exactly(1), "Team", :exactly(1)),
   ])
+}
+
+pub fn school() -> Model {
+  model_of([
+    ("employs", "School", :between(5, 60), "Teacher", :exactly(1)),
+    ("teaches", "Teacher", :between(1, 5), "Class", :exactly(1)),
+    ("enrolment", "Class", :between(10, 30), "Student", :between(4, 6)),
+    ("held_in", "Class", :exactly(1), "Room", :at_most(6)),
+  ])
+}
+
+pub fn plan_of(rows: [(Str, Bounds)]) -> List<Planned> {
+  rows.map(((name, records)) => Planned { name, records })
 }
 
 // Bounds picked blindly make nearly every model impossible. So most of these are picked around
