@@ -18,8 +18,8 @@ import ./smallest {
 
 // A group may make this many visits to its types, plus this many sweeps of them all, before it
 // gives up on settling. None of these numbers can make an answer wrong, only larger.
-const base_visits = 10_000
-const sweeps = 100
+pub const base_visits = 10_000
+pub const sweeps = 100
 
 // A visit counts once more for each of this many arcs that it has to look at.
 const arcs_per_visit = 16
@@ -163,7 +163,7 @@ fn settle(
   false
 }
 
-fn visit_cost(network: Network, type_number: Size) -> Int {
+pub fn visit_cost(network: Network, type_number: Size) -> Int {
   1 + network.leaving[type_number].size / arcs_per_visit
 }
 
