@@ -2,6 +2,7 @@
 
 import big { Nat }
 import ./model { End, Model, Relationship }
+import ./ratio { nat }
 
 // Two limits of one relationship: each `from` has at least `min` links, and each `to` has at most
 // `max`. Both sides count the same links, so min × from ≤ max × to. If there's no `max`, it only
@@ -10,13 +11,24 @@ pub data Step { relationship: Text, end: End, from: Text, min: Int, to: Text, ma
 
 pub Step is Shown {
   fn text(self) -> Text {
-    least = side_count(@min, @end, @from, @to)
-    need = "In {@relationship}, each {@from} has at least {least}"
-    max = @max else return "{need}."
-    most = side_count(max, @end.other(), @to, @from)
-    "{need} and each {@to} has at most {most}, so {@min} × {@from} ≤ {max} × {@to}."
+    max = @max else return "{@limits()}."
+    "{@limits()}, so {@min} × {@from} ≤ {max} × {@to}."
   }
 }
+
+// The step's minimum in words, as the start of a sentence.
+internal fn Step.need(self) -> Text {
+  "In {@relationship}, each {@from} has at least {side_count(@min, @end, @from, @to)}"
+}
+
+// The same, followed by its maximum if it has one.
+internal fn Step.limits(self) -> Text {
+  max = @max else return @need()
+  "{@need()} and each {@to} has at most {side_count(max, @end.other(), @to, @from)}"
+}
+
+// How many `to` it takes to give one `from` its links, if none is repeated or leads back to it.
+internal fn Step.partners(self) -> Nat { nat(@min).add(nat(Int(@from == @to))) }
 
 // Reads a relationship from one of its ends.
 pub fn Step.across(name: Str, relationship: Relationship, end: End) -> Step {
