@@ -40,13 +40,37 @@ pub fn suggest(
   claim if result.are_smallest { has_fewest_records(result, model) }
   claim are_fewest_links(result.links, result.records, model)
 
-  tight_sets = network.graph_where(arc => balance.is_tight(arc)).strongly_connected_components()
-  var sizes = least_partners(network, has_records), are_smallest = true
-  for group in reverse 0..balance.groups.count {
-    invariant if are_smallest { are_forced(sizes, network, has_records) }
+  var sizes = least_partners(network, has_records)
+  are_smallest = grow(edit sizes, network, balance)
+  suggested = populations_of(model, sizes, are_smallest)
+  for number, is_populated in has_records {
+    if suggested.has_records(model.types.key_at(number)) != is_populated {
+      panic("the wrong types were given records")
+    }
+  }
 
+  proof if are_smallest {
+    forced_sizes_are_fewest(suggested, model, network, sizes, has_records)
+  }
+
+  suggested
+}
+
+// Raises sizes until every ratio holds, and returns whether they're known to have risen no further
+// than they had to. Each type that has records must have enough partners already.
+pub fn grow(edit sizes: List<Nat>, network: Network, balance: Balance) -> Bool {
+  claim sizes.size == old sizes.size
+  claim every rival: Rival {
+    if result and rival.meets_arcs(network) and rival.is_at_least(old sizes) {
+      rival.is_at_least(sizes)
+    }
+  }
+
+  tight_sets = network.graph_where(arc => balance.is_tight(arc)).strongly_connected_components()
+  var are_smallest = true
+  for group in reverse 0..balance.groups.count {
     members = balance.groups.members(group)
-    if not has_records[members[0]] { continue }
+    if sizes[members[0]].is_zero() { continue }
 
     floors = members.map(member => sizes[member])
     if not settle(edit sizes, network, balance, group, strides: Map()) {
@@ -62,19 +86,13 @@ pub fn suggest(
     }
   }
 
+  are_smallest
+}
+
+// Gives each type its size, and each relationship the fewest links that those allow.
+pub fn populations_of(model: Model, sizes: [Nat], are_smallest: Bool) -> Populations {
   records = by_name(model, sizes)
-  suggested = Populations { records, links: fewest_links(model, records), are_smallest }
-  for number, is_populated in has_records {
-    if suggested.has_records(model.types.key_at(number)) != is_populated {
-      panic("the wrong types were given records")
-    }
-  }
-
-  proof if are_smallest {
-    forced_sizes_are_fewest(suggested, model, network, sizes, has_records)
-  }
-
-  suggested
+  Populations { records, links: fewest_links(model, records), are_smallest }
 }
 
 fn by_name(model: Model, sizes: [Nat]) -> Map<Text, Nat> {
@@ -105,7 +123,7 @@ fn fewest_links(model: Model, records: Map<Text, Nat>) -> Map<Text, Nat> {
 }
 
 // A record that needs n links needs n different partners, none of which is itself.
-fn least_partners(network: Network, has_records: [Bool]) -> List<Nat> {
+pub fn least_partners(network: Network, has_records: [Bool]) -> List<Nat> {
   claim result.size == has_records.size and are_forced(result, network, has_records)
 
   var sizes = has_records.map(is_populated => nat(if is_populated { 1 } else { 0 }))
