@@ -47,3 +47,10 @@ pub fn ceil_div(dividend: Nat, divisor: Nat) -> Nat {
   division = dividend.div_rem(divisor) else panic("only positive numbers are divided by")
   if division.remainder.is_zero() { division.quotient } else { division.quotient.add(nat(1)) }
 }
+
+pub fn floor_div(dividend: Nat, divisor: Nat) -> Nat {
+  claim divisor.value() > 0 and result.value() == dividend.value() / divisor.value()
+
+  division = dividend.div_rem(divisor) else panic("only positive numbers are divided by")
+  division.quotient
+}
