@@ -1,19 +1,24 @@
 // Checks whether the minimum and maximum counts on relationships between record types can be met by
-// any finite data, and explains the cycles that forbid it.
+// any finite data, and explains the cycles that forbid it. It also checks plans of real sizes.
 
 pub module
 
 import ./internal/balance { Balance }
+import ./internal/ceilings
 import ./internal/chain as chains
+import ./internal/demands
 import ./internal/empty_types { find_empty_types }
 import ./internal/model as models
 import ./internal/needs { find_needed_types, is_needed }
 import ./internal/network { Network, number_of }
+import ./internal/plan as plans { bounds_by_number }
 import ./internal/populations { satisfy_bounds }
 import ./internal/report as reports
+import ./internal/shortfalls
 import ./internal/sizing { suggest }
 import ./internal/smallest { are_fewest_links, has_fewest_records }
 import ./internal/unreachable_limits { find_unreachable_limits }
+import ./internal/verdict as verdicts { judge }
 
 pub type Model = models.Model
 pub type ModelError = models.ModelError
@@ -29,6 +34,16 @@ pub type Limit = unreachable_limits.Limit
 pub type Cause = unreachable_limits.Cause
 pub type Populations = populations.Populations
 pub type Report = reports.Report
+pub type Planned = plans.Planned
+pub type PlanError = plans.PlanError
+pub type Verdict = verdicts.Verdict
+pub type Workable = verdicts.Workable
+pub type Most = ceilings.Most
+pub type Obstacle = verdicts.Obstacle
+pub type LowMaximums = verdicts.LowMaximums
+pub type Shortfall = shortfalls.Shortfall
+pub type Demand = demands.Demand
+pub type Basis = demands.Basis
 
 pub fn analyze(model: Model) -> Report {
   claim every empty in result.empty_types { empty.follows_from(model) }
@@ -118,4 +133,27 @@ pub fn populations_for(model: Model, wanted: [Text]) -> Populations fails ModelE
   if not suggested.fit(model) { panic("the suggested populations break a bound") }
   if not wanted.all(name => suggested.has_records(name)) { panic("a wanted type has no records") }
   suggested
+}
+
+// Whether some data with plain links obeys the model, and has the planned numbers of records. A
+// type that the plan leaves out may have any number, including none.
+pub fn check_plan(model: Model, plan: [Planned]) -> Verdict fails PlanError {
+  bounds = bounds_by_number(model, plan)
+  network = Network.of(model)
+  balance = Balance.of(network)
+  why_empty = find_empty_types(network, balance)
+  for number, entry in why_empty {
+    empty = entry else continue
+    if empty.name != model.types.key_at(number) or not empty.follows_from(model) {
+      panic("a type was found empty for a reason that doesn't hold")
+    }
+  }
+
+  for entry in plan {
+    if entry.records.min() > 0 and why_empty[number_of(model, entry.name)] is some(empty) {
+      return :cannot_be_met(:must_be_empty(empty))
+    }
+  }
+
+  judge(model, network, balance, bounds, why_empty.map(entry => entry is not none))
 }

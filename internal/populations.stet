@@ -22,7 +22,7 @@ pub Populations is Shown {
   }
 }
 
-fn listed(counts: Map<Text, Nat>) -> Text {
+pub fn listed<Count: Shown>(counts: Map<Text, Count>) -> Text {
   if counts.is_empty() { "none" } else { counts.map((name, count) => "{name} {count}").join(", ") }
 }
 
