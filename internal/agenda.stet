@@ -13,7 +13,8 @@ import ./sizing { base_visits, sweeps, visit_cost }
 pub type Direction = rising | falling
 
 // Each type has `sweeps` visits of its own, so that a few restless ones can't keep the search from
-// the others. Beyond those it draws on the group's spare visits.
+// the others. Beyond those it draws on the group's spare visits, but only up to `base_visits`,
+// since each visit can add a step to a reason.
 pub type Agenda {
   direction: Direction,
   // How many bits of a level come after the point.
@@ -36,7 +37,7 @@ pub fn Agenda.new(direction: Direction, network: Network, balance: Balance, grou
     precision = max(precision, balance.weights[member].numerator.bit_length())
   }
 
-  spare_visits = base_visits + members.sum(member => visit_cost(network, member))
+  spare_visits = base_visits + sweeps * members.sum(member => visit_cost(network, member))
   Agenda { direction, precision, spare_visits }
 }
 
@@ -47,7 +48,9 @@ pub fn Agenda.add(edit self, balance: Balance, type_number: Size, records: Nat) 
   direction = @direction
   @entries.push(Entry { type_number, level, turn: @added }, (a, b) => a.precedes(b, direction))
   @added += 1
-  @waiting.add(type_number)
+
+  // Otherwise a hub could move all of its spokes on each of thousands of visits, for free.
+  if not @waiting.add(type_number) { @spare_visits -= 1 }
 }
 
 // Returns the next type to visit. One that has no visits left is passed over, which cuts the search
@@ -61,7 +64,7 @@ pub fn Agenda.next(edit self, network: Network) -> Size? {
     if not @waiting.swap_remove(number) { continue }
     @visits.increment(number)
     if @visits[number] <= sweeps { return number }
-    if @spare_visits > 0 {
+    if @spare_visits > 0 and @visits[number] <= base_visits {
       @spare_visits -= visit_cost(network, number)
       return number
     }

@@ -1,10 +1,10 @@
-// Times the analysis of large models of several shapes, and fails if an answer is wrong or
-// far too slow.
+// Times the analysis of large models of several shapes, and the checking of plans for them, and
+// fails if an answer is wrong or far too slow.
 //
 // It can be given two numbers: how many types the broad models have, and how many the deep ones
 // have, where a single chain runs through every type.
 
-import cardinality { Bounds, Model, Side, analyze, populations_for }
+import cardinality { Bounds, Model, Planned, Side, Verdict, analyze, check_plan, populations_for }
 import random
 
 fn numbered_types(count: Int) -> Model { Model(List.filled_by(count, number => "T{number}")) }
@@ -95,6 +95,30 @@ fn dominoes(count: Int) -> Model {
   model
 }
 
+// Each type has a few records for each of its parent's, or else an exact number of them.
+fn hierarchy(count: Int) -> Model {
+  var model = numbered_types(count), rng = random.new(2)
+  for child in 1..count {
+    least = 1 + rng.below(3)
+    link(edit model, rng.below(child), :between(least, least + rng.below(4)), child, :exactly(1))
+  }
+
+  model
+}
+
+// Limits in the hundreds with little room between them, so whole numbers are slow to find all
+// along.
+fn snug_chain(count: Int) -> Model {
+  var model = numbered_types(count), rng = random.new(3)
+  hidden = List.filled_by(count, _ => 2 + rng.below(500))
+  for b in 1..count {
+    a = b - 1
+    link(edit model, a, :between(hidden[b] - rng.below(2), hidden[b]), b, :exactly(hidden[a]))
+  }
+
+  model
+}
+
 data WrongAnswer { shape: Text }
 data TooSlow { shape: Text }
 
@@ -128,6 +152,58 @@ fn measure_request(shape: Str, model: Model) {
   if suggested != analyze(model).populations { fail WrongAnswer { shape } }
 }
 
+type Outcome = works | works_in_part | empty | too_low | too_low_in_part | not_settled
+
+fn outcome_of(verdict: Verdict) -> Outcome {
+  match verdict {
+    :works(workable) => {
+      is_whole = workable.populations.are_smallest
+        and workable.most_records.all((_, most) => most is not :not_known)
+      if is_whole { :works } else { :works_in_part }
+    }
+    :cannot_be_met(:must_be_empty(_)) => :empty
+    :cannot_be_met(:too_low(low)) => if low.is_cut_short { :too_low_in_part } else { :too_low }
+    :not_settled => :not_settled
+  }
+}
+
+// The reasons along a long chain can come to gigabytes in all, so only the last is printed.
+fn measure_plan(shape: Str, model: Model, plan: [Planned], expected: Outcome) {
+  start = Clock.monotonic()
+  verdict = check_plan(model, plan)
+  text = match verdict {
+    :cannot_be_met(:too_low(low)) => "{low.shortfalls[low.shortfalls.size - 1]}"
+    else => "{verdict}"
+  }
+
+  elapsed = Clock.monotonic() - start
+  Console.print("{shape}: {elapsed}, {outcome_of(verdict).name}, {text.size} bytes of text")
+  if elapsed > time_limit { fail TooSlow { shape } }
+  if outcome_of(verdict) != expected { fail WrongAnswer { shape } }
+}
+
+fn plan_each(model: Model, bounds_of: fn(Int) -> Bounds) -> List<Planned> {
+  List.filled_by(model.types.size, number => Planned {
+    name: "T{number}",
+    records: bounds_of(number),
+  })
+}
+
+// Every type of the model can have records, and no search in it should be cut short.
+fn measure_plans(shape: Str, model: Model) {
+  huge = Int.max_value()
+  first = [Planned { name: "T0", records: :between(1000, 1_000_000) }]
+  measure_plan("{shape}, one type planned", model, first, :works)
+  measure_plan(
+    "{shape}, huge minimums",
+    model,
+    plan_each(model, at => :at_least(huge - at)),
+    :works,
+  )
+  measure_plan("{shape}, huge maximums", model, plan_each(model, at => :at_most(huge - at)), :works)
+  measure_plan("{shape}, all exact", model, plan_each(model, at => :exactly(at + 1)), :too_low)
+}
+
 fn main() -> u8 {
   (broad, deep) = match Env.args().map(arg => arg.to_int()) {
     [] => (10_000, 3000)
@@ -142,11 +218,29 @@ fn main() -> u8 {
   measure("tight tangle", tangle(broad, 0), 0, none)
   measure("broken tangle", broken_tangle(broad), broad, 0)
   measure("star", star(broad), 0, broad - 1)
+  measure("hierarchy", hierarchy(broad), 0, 0)
+  measure("snug chain", snug_chain(broad), 0, 0)
   measure("restless hub", restless_hub(broad), 0, 0, may_fall_back: true)
   measure("doubling", doubling(deep), 0, 0, may_fall_back: true)
   measure("tight ring", ring(deep, 2), 0, 2 * deep)
   measure("broken ring", ring(deep, 3), deep, 0)
   measure("dominoes", dominoes(deep), deep, 0)
   measure_request("loose tangle", tangle(broad, 1))
+
+  measure_plans("loose tangle", tangle(broad, 1))
+  measure_plans("tight tangle", tangle(broad, 0))
+  measure_plans("star", star(broad))
+  measure_plans("hierarchy", hierarchy(broad))
+  measure_plans("snug chain", snug_chain(broad))
+  measure_plans("tight ring", ring(deep, 2))
+
+  some_records = [Planned { name: "T1", records: :between(1, 1_000_000_000_000) }]
+  measure_plan("broken tangle, one type planned", broken_tangle(broad), some_records, :empty)
+  measure_plan("doubling, one type planned", doubling(deep), some_records, :too_low)
+  measure_plan("dominoes, one type planned", dominoes(deep), some_records, :empty)
+
+  hub = restless_hub(broad)
+  measure_plan("restless hub, one type planned", hub, some_records, :works_in_part)
+  measure_plan("restless hub, all exact", hub, plan_each(hub, _ => :exactly(1)), :too_low_in_part)
   0
 }
