@@ -1,7 +1,10 @@
 // Compares the package with a search through every small population, and links up real records to
 // try its suggestions. Nothing here reasons about ratios or cycles.
 
-import ../cardinality { End, Model, Populations, Relationship, analyze, populations_for }
+import random
+import ../cardinality {
+  End, Model, Planned, Populations, Relationship, analyze, check_plan, populations_for,
+}
 import ../internal/samples { random_model, small }
 
 // The models here have at most 3 types, and whatever they allow shows within this many records.
@@ -219,3 +222,49 @@ test "a real record can reach each limit that isn't reported" {
 }
 
 fn sizes_in(rule: Plain, sizes: [Int]) -> [Int; 2] { [sizes[rule.types[0]], sizes[rule.types[1]]] }
+
+// Every type gets a maximum that's within the search, so all the data that meets the plan is tried.
+test "a plan's verdict agrees with trying every population within it" {
+  var worked = 0
+  for seed in 0..600 {
+    model = random_model(seed, 3)
+    rules = model.relationships.map((_, relationship) => plain(model, relationship))
+    workable = workable_sizes(model.types.size, rules)
+    var rng = random.new(seed)
+    for _ in 0..5 {
+      mins = model.types.map(_ => min(rng.below(4), 1) * rng.below(12))
+      maxes = mins.map(least => least + rng.below(1 + rng.below(most_records - least)))
+      plan = List.filled_by(mins.size, at => {
+        Planned { name: model.types.key_at(at), records: :between(mins[at], maxes[at]) }
+      })
+
+      within =
+        workable.filter(sizes => every at in 0..mins.size { mins[at] <= sizes[at] <= maxes[at] })
+
+      verdict = check_plan(model, plan)
+      expect (verdict is :cannot_be_met(_)) == within.is_empty()
+      if within.is_empty() { continue }
+
+      :works(found) = verdict else panic("a small plan is always settled")
+      expect_smallest(found.populations, within)
+      for at, most in found.most_records.values() {
+        expect most is :records(count) and within.map(sizes => sizes[at]).max() == small(count)
+      }
+
+      for at, rule in rules {
+        suggested = found.populations.records.values().map(small)
+        links = small(found.populations.links.values()[at])
+        expect links == link_range(rule, suggested).0
+
+        sizes = sizes_in(rule, suggested)
+        is_one_type = rule.types[0] == rule.types[1]
+        expect_within_bounds(rule, sizes, deal_links(links, sizes[0], sizes[1], is_one_type))
+      }
+
+      worked += 1
+    }
+  }
+
+  // Of the 3,000 plans, many work and many don't.
+  expect 500 <= worked <= 2500
+}
