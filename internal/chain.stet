@@ -28,7 +28,11 @@ internal fn Step.limits(self) -> Text {
 }
 
 // How many `to` it takes to give one `from` its links, if none is repeated or leads back to it.
-internal fn Step.partners(self) -> Nat { nat(@min).add(nat(Int(@from == @to))) }
+internal fn Step.partners(self) -> Nat {
+  claim result.value() == @min + Int(@from == @to)
+
+  nat(@min).add(nat(Int(@from == @to)))
+}
 
 // Reads a relationship from one of its ends.
 pub fn Step.across(name: Str, relationship: Relationship, end: End) -> Step {
