@@ -7,11 +7,11 @@ import ./internal/balance { Balance }
 import ./internal/ceilings
 import ./internal/chain as chains
 import ./internal/demands
-import ./internal/empty_types { find_empty_types }
+import ./internal/empty_types { are_explained, find_empty_types }
 import ./internal/model as models
 import ./internal/needs { find_needed_types, is_needed }
 import ./internal/network { Network, number_of }
-import ./internal/plan as plans { bounds_by_number }
+import ./internal/plan as plans { bounds_by_number, is_at_fault, names_first_fault, stand_for }
 import ./internal/populations { satisfy_bounds }
 import ./internal/report as reports
 import ./internal/shortfalls
@@ -138,22 +138,35 @@ pub fn populations_for(model: Model, wanted: [Text]) -> Populations fails ModelE
 // Whether some data with plain links obeys the model, and has the planned numbers of records. A
 // type that the plan leaves out may have any number, including none.
 pub fn check_plan(model: Model, plan: [Planned]) -> Verdict fails PlanError {
+  claim fails == any at in 0..plan.size { is_at_fault(plan, at, model) }
+  claim if fails PlanError(mistake) { names_first_fault(mistake, plan, model) }
+  claim if succeeds and result is :cannot_be_met(obstacle) {
+    any bounds: List<Bounds> {
+      stand_for(bounds, plan, model) and obstacle.follows_from(model, bounds)
+    }
+  }
+
   bounds = bounds_by_number(model, plan)
   network = Network.of(model)
   balance = Balance.of(network)
   why_empty = find_empty_types(network, balance)
-  for number, entry in why_empty {
-    empty = entry else continue
-    if empty.name != model.types.key_at(number) or not empty.follows_from(model) {
-      panic("a type was found empty for a reason that doesn't hold")
-    }
+  if not are_explained(why_empty, model) {
+    panic("a type was found empty for a reason that doesn't hold")
   }
 
-  for entry in plan {
-    if entry.records.min() > 0 and why_empty[number_of(model, entry.name)] is some(empty) {
-      return :cannot_be_met(:must_be_empty(empty))
-    }
+  wanted = plan.filter(entry => entry.records.min() > 0)
+  for entry in wanted {
+    empty = why_empty[number_of(model, entry.name)] else continue
+    prove model.types.position(empty.name) == number_of(model, entry.name)
+    prove empty.follows_from(model)
+    prove bounds[number_of(model, entry.name)] == entry.records
+    prove entry.records.min() > 0
+    prove Obstacle.must_be_empty(empty).follows_from(model, bounds)
+    return :cannot_be_met(:must_be_empty(empty))
   }
 
-  judge(model, network, balance, bounds, why_empty.map(entry => entry is not none))
+  verdict = judge(model, network, balance, bounds, why_empty.map(entry => entry is not none))
+  prove stand_for(bounds, plan, model)
+  prove if verdict is :cannot_be_met(obstacle) { obstacle.follows_from(model, bounds) }
+  verdict
 }

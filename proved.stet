@@ -1,17 +1,20 @@
 // What the findings mean for actual data. This file is only here for its proofs.
 
-import ./cardinality { analyze, populations_for }
+import ./cardinality { analyze, check_plan, populations_for }
 import ./internal/chain {
   Chain, Step, are_joined, can_be_multiplied, product_of_maxes, product_of_mins,
 }
+import ./internal/demands { Demand, is_chain }
 import ./internal/empty_types { EmptyType }
 import ./internal/model { Bounds, End, Model, Relationship, Side }
 import ./internal/needs { is_needed, is_self_sufficient }
+import ./internal/plan { Planned, keeps_maximums, reaches_minimums, stand_for }
 import ./internal/populations { Populations, can_share, count_in, satisfy_bounds }
+import ./internal/shortfalls { Shortfall, shortfall_is_explained, shortfall_is_needed }
 import ./internal/smallest { Rival, are_fewest_links, has_fewest_records, least_total, step_is_met }
 import ./internal/unreachable_limits { UnreachableLimit }
 
-part internal/dealing, internal/lemmas, internal/rivals
+part internal/dealing, internal/lemmas, internal/plan_lemmas, internal/rivals
 
 // A type's records are numbered from 0, and a link joins one record from each side.
 pub spec data Link { first: Int, second: Int }
@@ -302,5 +305,105 @@ pub proof fn smallest_populations_are_smallest(model: Model, wanted: [Text], dat
     }
   } by {
     plain_data_is_no_smaller(model, dataset, suggested)
+  }
+}
+
+// The data obeys the model by plain links, and each planned type's records are within its bounds.
+pub spec fn meets_plan(dataset: Dataset, model: Model, plan: [Planned]) -> Bool {
+  obeys(dataset, model)
+    and has_plain_links(dataset, model)
+    and every entry in plan { allows(entry.records, population(dataset, entry.name)) }
+}
+
+// The same, but for the planned maximums.
+pub spec fn meets_minimums(dataset: Dataset, model: Model, plan: [Planned]) -> Bool {
+  obeys(dataset, model)
+    and has_plain_links(dataset, model)
+    and every entry in plan { population(dataset, entry.name) >= entry.records.min() }
+}
+
+// If it's said that a plan can't be met, no data with plain links meets it.
+pub proof fn impossible_plans_are_never_met(model: Model, plan: [Planned], dataset: Dataset) {
+  claim if check_plan(model, plan) returns verdict and verdict is :cannot_be_met(_) {
+    not meets_plan(dataset, model, plan)
+  }
+
+  explained_types_are_impossible(model)
+  shortfalls_are_needed(model, plan, dataset)
+}
+
+// Each shortfall is of a planned maximum, and the planned minimums alone force all that it asks
+// for.
+pub proof fn shortfalls_are_needed(model: Model, plan: [Planned], dataset: Dataset) {
+  claim if check_plan(model, plan) returns verdict and verdict is :cannot_be_met(:too_low(low)) {
+    every shortfall in low.shortfalls {
+      (any entry in plan {
+        entry.name == shortfall.name and entry.records.max() == shortfall.planned_max
+      })
+        and shortfall.planned_max < shortfall.needed.value()
+        and if meets_minimums(dataset, model, plan) {
+          shortfall.needed.value() <= population(dataset, shortfall.name)
+        }
+    }
+  }
+
+  prove every bounds: List<Bounds> {
+    every shortfall: Shortfall {
+      if stand_for(bounds, plan, model)
+          and shortfall.follows_from(model, bounds)
+          and meets_minimums(dataset, model, plan) {
+        shortfall.needed.value() <= population(dataset, shortfall.name)
+      }
+    }
+  } by {
+    if stand_for(bounds, plan, model)
+        and shortfall.follows_from(model, bounds)
+        and meets_minimums(dataset, model, plan) {
+      planned_data_is_a_rival(model, plan, bounds, dataset)
+      shortfall_is_needed(shortfall, model, bounds, rival_from(dataset, model))
+    }
+  }
+}
+
+// The demand is just what its step's declared limits make of the demand before it.
+pub spec fn is_exact_step(demand: Demand, before: Demand, model: Model) -> Bool {
+  (records, earlier) = (demand.records.value(), before.records.value())
+  demand.basis is :ratio(step) | :partners(step)
+    and step.is_declared_in(model)
+    and step.from == before.name
+    and step.to == demand.name
+    and earlier > 0
+    and if demand.basis is :ratio(_) {
+      step.max is some(max) and (records - 1) * max < earlier * step.min <= records * max
+    } else {
+      records == step.min + Int(step.from == step.to)
+    }
+}
+
+// A shortfall's reason leads from a planned minimum, by exact steps, to the number that's needed.
+pub proof fn reasons_are_exact(model: Model, plan: [Planned], shortfall: Shortfall) {
+  claim if check_plan(model, plan) returns verdict
+      and verdict is :cannot_be_met(:too_low(low))
+      and (any listed in low.shortfalls { identical(listed, shortfall) })
+      and shortfall.reason() returns chain {
+    chain.size > 0
+      and chain[0].basis is :planned_minimum
+      and (any entry in plan {
+        entry.name == chain[0].name and entry.records.min() == chain[0].records.value()
+      })
+      and (every at in 1..chain.size { is_exact_step(chain[at], chain[at - 1], model) })
+      and chain[chain.size - 1].name == shortfall.name
+      and chain[chain.size - 1].records.value() == shortfall.needed.value()
+  }
+
+  prove every bounds: List<Bounds> {
+    if shortfall.follows_from(model, bounds) and shortfall.reason() returns chain {
+      is_chain(chain, model, bounds)
+        and chain.last() is some(last)
+        and last.name == shortfall.name
+        and last.records.value() == shortfall.needed.value()
+    }
+  } by {
+    if shortfall.follows_from(model, bounds) { shortfall_is_explained(shortfall, model, bounds) }
   }
 }

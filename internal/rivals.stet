@@ -63,15 +63,9 @@ spec fn rival_from(dataset: Dataset, model: Model) -> Rival {
   Rival { counts: model.types.keys().map(name => population(dataset, name)) }
 }
 
-proof fn plain_data_is_no_smaller(model: Model, dataset: Dataset, populations: Populations) {
+proof fn plain_data_is_a_rival(model: Model, dataset: Dataset) {
   require obeys(dataset, model), has_plain_links(dataset, model)
-  require has_fewest_records(populations, model)
-  require are_fewest_links(populations.links, populations.records, model)
-  require every name in model.types {
-    if populations.has_records(name) { population(dataset, name) > 0 }
-  }
-
-  claim is_no_smaller(dataset, populations, model)
+  claim rival_from(dataset, model).meets_steps(model)
 
   rival = rival_from(dataset, model)
   prove every step: Step {
@@ -82,7 +76,19 @@ proof fn plain_data_is_no_smaller(model: Model, dataset: Dataset, populations: P
     step_joins_declared_types(model, step)
     plain_data_meets_step(model, dataset, step)
   }
+}
 
+proof fn plain_data_is_no_smaller(model: Model, dataset: Dataset, populations: Populations) {
+  require obeys(dataset, model), has_plain_links(dataset, model)
+  require has_fewest_records(populations, model)
+  require are_fewest_links(populations.links, populations.records, model)
+  require every name in model.types {
+    if populations.has_records(name) { population(dataset, name) > 0 }
+  }
+
+  claim is_no_smaller(dataset, populations, model)
+
+  plain_data_is_a_rival(model, dataset)
   prove every name in model.types {
     count_in(populations.records, name) <= population(dataset, name)
   }

@@ -8,6 +8,7 @@ import ./demands { Demands }
 import ./empty_types { EmptyType }
 import ./model { Bounds, Model }
 import ./network { Network, number_of }
+import ./plan { are_valid }
 import ./populations { Populations, listed }
 import ./shortfalls { Shortfall, find_shortfalls }
 import ./sizing { grow, populations_of }
@@ -64,6 +65,17 @@ pub LowMaximums is Shown {
   }
 }
 
+pub spec fn Obstacle.follows_from(self, model: Model, bounds: [Bounds]) -> Bool {
+  match self {
+    :must_be_empty(empty) => empty.follows_from(model)
+      and model.types.position(empty.name) is some(number)
+      and bounds.get(number) is some(planned)
+      and planned.min() > 0
+    :too_low(low) => not low.shortfalls.is_empty()
+      and every shortfall in low.shortfalls { shortfall.follows_from(model, bounds) }
+  }
+}
+
 // No type with a planned minimum above 0 may be empty.
 pub fn judge(
   model: Model,
@@ -72,6 +84,9 @@ pub fn judge(
   bounds: [Bounds],
   is_empty: [Bool],
 ) -> Verdict {
+  proved require are_valid(bounds, model)
+  claim if result is :cannot_be_met(obstacle) { obstacle.follows_from(model, bounds) }
+
   demands = Frozen.of(Demands.of(model, network, balance, bounds))
   shortfalls = find_shortfalls(model, bounds, demands)
   is_cut_short = demands.is_cut_short
