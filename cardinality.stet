@@ -140,9 +140,9 @@ pub fn populations_for(model: Model, wanted: [Text]) -> Populations fails ModelE
 pub fn check_plan(model: Model, plan: [Planned]) -> Verdict fails PlanError {
   claim fails == any at in 0..plan.size { is_at_fault(plan, at, model) }
   claim if fails PlanError(mistake) { names_first_fault(mistake, plan, model) }
-  claim if succeeds and result is :cannot_be_met(obstacle) {
+  claim if succeeds {
     any bounds: List<Bounds> {
-      stand_for(bounds, plan, model) and obstacle.follows_from(model, bounds)
+      stand_for(bounds, plan, model) and result.follows_from(model, bounds)
     }
   }
 
@@ -167,6 +167,5 @@ pub fn check_plan(model: Model, plan: [Planned]) -> Verdict fails PlanError {
 
   verdict = judge(model, network, balance, bounds, why_empty.map(entry => entry is not none))
   prove stand_for(bounds, plan, model)
-  prove if verdict is :cannot_be_met(obstacle) { obstacle.follows_from(model, bounds) }
   verdict
 }

@@ -13,6 +13,7 @@ import ./internal/populations { Populations, can_share, count_in, satisfy_bounds
 import ./internal/shortfalls { Shortfall, shortfall_is_explained, shortfall_is_needed }
 import ./internal/smallest { Rival, are_fewest_links, has_fewest_records, least_total, step_is_met }
 import ./internal/unreachable_limits { UnreachableLimit }
+import ./internal/verdict { LowMaximums, suit_plan }
 
 part internal/dealing, internal/lemmas, internal/plan_lemmas, internal/rivals
 
@@ -322,6 +323,55 @@ pub spec fn meets_minimums(dataset: Dataset, model: Model, plan: [Planned]) -> B
     and every entry in plan { population(dataset, entry.name) >= entry.records.min() }
 }
 
+// If a plan works, its suggested populations can be linked up within the model and the plan.
+pub proof fn working_plans_can_be_built(model: Model, plan: [Planned]) {
+  claim if check_plan(model, plan) returns verdict and verdict is :works(workable) {
+    any dataset: Dataset {
+      is_built_from(dataset, workable.populations, model) and meets_plan(dataset, model, plan)
+    }
+  }
+
+  prove every bounds: List<Bounds> {
+    every suggested: Populations {
+      if stand_for(bounds, plan, model) and suit_plan(suggested, model, bounds) {
+        is_built_from(dealt(suggested, model), suggested, model)
+          and meets_plan(dealt(suggested, model), model, plan)
+      }
+    }
+  } by {
+    if stand_for(bounds, plan, model) and suit_plan(suggested, model, bounds) {
+      dealt_data_is_built(suggested, model)
+    }
+  }
+}
+
+// A type is only given records if the planned minimums need some. If the populations are called the
+// smallest, no data that meets those minimums has fewer of anything.
+pub proof fn plans_get_only_what_they_need(model: Model, plan: [Planned], dataset: Dataset) {
+  require meets_minimums(dataset, model, plan)
+  claim if check_plan(model, plan) returns verdict and verdict is :works(workable) {
+    has_only_needed(workable.populations, dataset, model)
+  }
+
+  prove every bounds: List<Bounds> {
+    every suggested: Populations {
+      if stand_for(bounds, plan, model) and suit_plan(suggested, model, bounds) {
+        has_only_needed(suggested, dataset, model)
+      }
+    }
+  } by {
+    if stand_for(bounds, plan, model) and suit_plan(suggested, model, bounds) {
+      planned_data_is_no_smaller(model, plan, bounds, dataset, suggested)
+    }
+  }
+}
+
+pub spec fn has_only_needed(populations: Populations, dataset: Dataset, model: Model) -> Bool {
+  (every name in model.types {
+    if count_in(populations.records, name) > 0 { population(dataset, name) > 0 }
+  }) and if populations.are_smallest { is_no_smaller(dataset, populations, model) }
+}
+
 // If it's said that a plan can't be met, no data with plain links meets it.
 pub proof fn impossible_plans_are_never_met(model: Model, plan: [Planned], dataset: Dataset) {
   claim if check_plan(model, plan) returns verdict and verdict is :cannot_be_met(_) {
@@ -361,6 +411,44 @@ pub proof fn shortfalls_are_needed(model: Model, plan: [Planned], dataset: Datas
         and meets_minimums(dataset, model, plan) {
       planned_data_is_a_rival(model, plan, bounds, dataset)
       shortfall_is_needed(shortfall, model, bounds, rival_from(dataset, model))
+    }
+  }
+}
+
+// The data meets the plan, once each maximum that's too low is raised to what's needed.
+pub spec fn meets_raised_plan(
+  dataset: Dataset,
+  model: Model,
+  plan: [Planned],
+  low: LowMaximums,
+) -> Bool {
+  meets_minimums(dataset, model, plan) and every entry in plan {
+    records = population(dataset, entry.name)
+    allows(entry.records, records) or any shortfall in low.shortfalls {
+      shortfall.name == entry.name and shortfall.needed.value() == records
+    }
+  }
+}
+
+// Unless the search was cut short, raising the listed maximums repairs the plan in one go.
+pub proof fn raising_maximums_repairs_a_plan(model: Model, plan: [Planned]) {
+  claim if check_plan(model, plan) returns verdict
+      and verdict is :cannot_be_met(:too_low(low))
+      and not low.is_cut_short {
+    any dataset: Dataset { meets_raised_plan(dataset, model, plan, low) }
+  }
+
+  prove every bounds: List<Bounds> {
+    every low: LowMaximums {
+      every repaired: Populations {
+        if stand_for(bounds, plan, model) and low.are_repaired_by(repaired, model, bounds) {
+          meets_raised_plan(dealt(repaired, model), model, plan, low)
+        }
+      }
+    }
+  } by {
+    if stand_for(bounds, plan, model) and low.are_repaired_by(repaired, model, bounds) {
+      dealt_data_is_built(repaired, model)
     }
   }
 }

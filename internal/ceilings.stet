@@ -140,6 +140,12 @@ fn can_be_reached(reached: [Nat?], unit: [Nat], model: Model, bounds: [Bounds]) 
 
 // Here and below, a count of none stands for one that's as large as anyone likes.
 pub fn is_within(count: Nat?, bounds: Bounds) -> Bool {
+  claim if result and count is some(size) {
+    size.value() >= bounds.min() and if bounds.max() is some(most) { size.value() <= most }
+  }
+
+  claim if result and count is none { bounds.max() is none }
+
   records = count else return bounds.max() is none
   if records.compare(nat(bounds.min())) < 0 { return false }
   max = bounds.max() else return true

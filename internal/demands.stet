@@ -147,6 +147,13 @@ pub fn Demands.records(self, type_number: Size) -> Nat {
   if @latest[type_number] is some(at) { @trail[at].demand.records } else { nat(0) }
 }
 
+pub fn Demands.sizes(self) -> List<Nat> {
+  claim result.size == @latest.size
+  claim every number, size in result { size.value() == @count(number) }
+
+  List.filled_by(@latest.size, number => @records(number))
+}
+
 // The demands that lead from a planned minimum to a type's number. There are none if that's 0.
 pub fn Demands.chain_to(self, type_number: Size) -> List<Demand> {
   claim if @latest[type_number] is some(last) { result.last() == @trail[last].demand }

@@ -23,3 +23,18 @@ proof fn planned_data_is_a_rival(
     rival.count(number) == rival.count_of(model.types.key_at(number), model)
   }
 }
+
+proof fn planned_data_is_no_smaller(
+  model: Model,
+  plan: [Planned],
+  bounds: [Bounds],
+  dataset: Dataset,
+  populations: Populations,
+) {
+  require stand_for(bounds, plan, model), meets_minimums(dataset, model, plan)
+  require suit_plan(populations, model, bounds)
+  claim has_only_needed(populations, dataset, model)
+
+  planned_data_is_a_rival(model, plan, bounds, dataset)
+  if populations.are_smallest { fewer_records_need_fewer_links(model, dataset, populations) }
+}

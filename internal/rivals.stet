@@ -89,9 +89,16 @@ proof fn plain_data_is_no_smaller(model: Model, dataset: Dataset, populations: P
   claim is_no_smaller(dataset, populations, model)
 
   plain_data_is_a_rival(model, dataset)
-  prove every name in model.types {
+  fewer_records_need_fewer_links(model, dataset, populations)
+}
+
+proof fn fewer_records_need_fewer_links(model: Model, dataset: Dataset, populations: Populations) {
+  require obeys(dataset, model), are_fewest_links(populations.links, populations.records, model)
+  require every name in model.types {
     count_in(populations.records, name) <= population(dataset, name)
   }
+
+  claim is_no_smaller(dataset, populations, model)
 
   prove every name, relationship in model.relationships {
     least_total(relationship, populations.records) <= links_in(dataset, name).size

@@ -91,6 +91,13 @@ pub fn grow(edit sizes: List<Nat>, network: Network, balance: Balance) -> Bool {
 
 // Gives each type its size, and each relationship the fewest links that those allow.
 pub fn populations_of(model: Model, sizes: [Nat], are_smallest: Bool) -> Populations {
+  claim every number in 0..model.types.size {
+    result.records.get(model.types.key_at(number)) == sizes.get(number)
+  }
+
+  claim are_fewest_links(result.links, result.records, model)
+    and result.are_smallest == are_smallest
+
   records = by_name(model, sizes)
   Populations { records, links: fewest_links(model, records), are_smallest }
 }

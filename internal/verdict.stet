@@ -4,14 +4,15 @@ import big { Nat }
 import ./balance { Balance }
 import ./ceilings { Most, find_ceilings, find_most, is_within }
 import ./chain { explained }
-import ./demands { Demands }
+import ./demands { Demands, demands_are_met }
 import ./empty_types { EmptyType }
 import ./model { Bounds, Model }
 import ./network { Network, number_of }
-import ./plan { are_valid }
-import ./populations { Populations, listed }
+import ./plan { are_valid, reaches_minimums }
+import ./populations { Populations, count_in, listed, satisfy_bounds }
 import ./shortfalls { Shortfall, find_shortfalls }
 import ./sizing { grow, populations_of }
+import ./smallest { Rival, are_fewest_links }
 
 pub type Verdict =
   | works(Workable)
@@ -71,8 +72,60 @@ pub spec fn Obstacle.follows_from(self, model: Model, bounds: [Bounds]) -> Bool 
       and model.types.position(empty.name) is some(number)
       and bounds.get(number) is some(planned)
       and planned.min() > 0
-    :too_low(low) => not low.shortfalls.is_empty()
-      and every shortfall in low.shortfalls { shortfall.follows_from(model, bounds) }
+    :too_low(low) => low.follow_from(model, bounds)
+  }
+}
+
+spec fn LowMaximums.follow_from(self, model: Model, bounds: [Bounds]) -> Bool {
+  not @shortfalls.is_empty()
+    and (every shortfall in @shortfalls { shortfall.follows_from(model, bounds) })
+    and if not @is_cut_short {
+      any repaired: Populations { @are_repaired_by(repaired, model, bounds) }
+    }
+}
+
+// The populations fit the model and the plan, once the maximums that are too low have been raised.
+pub spec fn LowMaximums.are_repaired_by(
+  self,
+  repaired: Populations,
+  model: Model,
+  bounds: [Bounds],
+) -> Bool {
+  satisfy_bounds(repaired, model) and every number, planned in bounds {
+    name = model.types.key_at(number)
+    records = count_in(repaired.records, name)
+    records >= planned.min()
+      and if planned.max() is some(max) and records > max {
+        any shortfall in @shortfalls {
+          shortfall.name == name and shortfall.needed.value() == records
+        }
+      }
+  }
+}
+
+pub spec fn suit_plan(populations: Populations, model: Model, bounds: [Bounds]) -> Bool {
+  satisfy_bounds(populations, model)
+    and are_fewest_links(populations.links, populations.records, model)
+    and (every number, planned in bounds {
+      records = count_in(populations.records, model.types.key_at(number))
+      records >= planned.min() and if planned.max() is some(max) { records <= max }
+    })
+    and every rival: Rival {
+      if rival.meets_steps(model) and reaches_minimums(rival, bounds) {
+        every number in 0..model.types.size {
+          records = count_in(populations.records, model.types.key_at(number))
+          (if records > 0 { rival.count(number) > 0 })
+            and if populations.are_smallest { records <= rival.count(number) }
+        }
+      }
+    }
+}
+
+pub spec fn Verdict.follows_from(self, model: Model, bounds: [Bounds]) -> Bool {
+  match self {
+    :works(workable) => suit_plan(workable.populations, model, bounds)
+    :cannot_be_met(obstacle) => obstacle.follows_from(model, bounds)
+    :not_settled => true
   }
 }
 
@@ -84,43 +137,97 @@ pub fn judge(
   bounds: [Bounds],
   is_empty: [Bool],
 ) -> Verdict {
-  proved require are_valid(bounds, model)
-  claim if result is :cannot_be_met(obstacle) { obstacle.follows_from(model, bounds) }
+  proved require network.describes(model), are_valid(bounds, model)
+  claim result.follows_from(model, bounds)
 
   demands = Frozen.of(Demands.of(model, network, balance, bounds))
-  shortfalls = find_shortfalls(model, bounds, demands)
-  is_cut_short = demands.is_cut_short
-  if not shortfalls.is_empty() {
-    return :cannot_be_met(:too_low(LowMaximums { shortfalls, is_cut_short }))
-  }
+  if find_low_maximums(model, bounds, demands) is some(low) { return :cannot_be_met(:too_low(low)) }
 
   ceilings = find_ceilings(network, balance, bounds, is_empty)
-  var sizes = List.filled_by(bounds.size, number => demands.value.records(number))
-  var are_smallest = true
-  if is_cut_short {
-    // These sizes can overshoot the plan, but the smaller of two solutions is a solution too.
-    are_smallest = grow(edit sizes, network, balance)
-    cap(edit sizes, ceilings)
-  }
+  populations = find_populations(model, network, balance, bounds, demands.value, ceilings)
+    else return :not_settled
 
-  populations = populations_of(model, sizes, are_smallest)
-  if not (populations.fit(model) and are_within(sizes, bounds)) {
-    if is_cut_short { return :not_settled }
-    panic("the suggested populations break a bound")
-  }
-
-  most = find_most(model, network, balance, bounds, ceilings, sizes)
+  most = find_most(model, network, balance, bounds, ceilings, populations.records.values())
   var most_records = Map<Text, Most>()
   for name in model.types { most_records[name] = most[number_of(model, name)] }
   :works(Workable { populations, most_records })
 }
 
+fn find_low_maximums(model: Model, bounds: [Bounds], demands: Frozen<Demands>) -> LowMaximums? {
+  proved require are_valid(bounds, model), demands.value.are_sound(model, bounds)
+  claim if result is some(low) { low.follow_from(model, bounds) }
+
+  shortfalls = find_shortfalls(model, bounds, demands)
+  if shortfalls.is_empty() { return none }
+  low = LowMaximums { shortfalls, is_cut_short: demands.is_cut_short }
+  if not low.is_cut_short {
+    sizes = demands.value.sizes()
+    repaired = populations_of(model, sizes, are_smallest: true)
+    if not (repaired.fit(model) and reach_minimums(sizes, bounds)) {
+      panic("raising the maximums wouldn't repair the plan")
+    }
+
+    prove low.are_repaired_by(repaired, model, bounds)
+  }
+
+  low
+}
+
+// Returns none if the search was cut short, and what it found doesn't fit.
+fn find_populations(
+  model: Model,
+  network: Network,
+  balance: Balance,
+  bounds: [Bounds],
+  demands: Demands,
+  ceilings: [Nat?],
+) -> Populations? {
+  proved require network.describes(model), are_valid(bounds, model)
+  proved require demands.are_sound(model, bounds)
+  claim if result is some(populations) { suit_plan(populations, model, bounds) }
+  claim if result is none { demands.is_cut_short }
+
+  forced = demands.sizes()
+  var sizes = copy forced, are_smallest = true
+  if demands.is_cut_short {
+    // These sizes can overshoot the plan, but the smaller of two solutions is a solution too.
+    are_smallest = grow(edit sizes, network, balance)
+    cap(edit sizes, ceilings)
+  }
+
+  if any number, size in sizes { forced[number].is_zero() and not size.is_zero() } {
+    panic("the wrong types were given records")
+  }
+
+  prove every rival: Rival {
+    if rival.meets_steps(model) and reaches_minimums(rival, bounds) {
+      rival.meets_arcs(network) and rival.is_at_least(forced)
+    }
+  } by {
+    if rival.meets_steps(model) and reaches_minimums(rival, bounds) {
+      demands_are_met(demands, model, bounds, rival)
+    }
+  }
+
+  populations = populations_of(model, sizes, are_smallest)
+  if populations.fit(model) and are_within(sizes, bounds) { return populations }
+  if not demands.is_cut_short { panic("the suggested populations break a bound") }
+  none
+}
+
 fn cap(edit sizes: List<Nat>, ceilings: [Nat?]) {
+  claim sizes.size == old sizes.size
+  claim every number, size in sizes { size.value() <= (old sizes)[number].value() }
+
   for number, ceiling in ceilings {
     if ceiling is some(most) and most.compare(sizes[number]) < 0 { sizes[number] = most }
   }
 }
 
+fn reach_minimums(sizes: [Nat], bounds: [Bounds]) -> Bool {
+  every number, planned in bounds { is_within(sizes[number], :at_least(planned.min())) }
+}
+
 fn are_within(sizes: [Nat], bounds: [Bounds]) -> Bool {
-  every number, size in sizes { is_within(size, bounds[number]) }
+  every number, planned in bounds { is_within(sizes[number], planned) }
 }
