@@ -165,7 +165,7 @@ pub fn check_plan(model: Model, plan: [Planned]) -> Verdict fails PlanError {
     return :cannot_be_met(:must_be_empty(empty))
   }
 
-  verdict = judge(model, network, balance, bounds, why_empty.map(entry => entry is not none))
+  verdict = judge(model, network, balance, bounds, why_empty)
   prove stand_for(bounds, plan, model)
   verdict
 }

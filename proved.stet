@@ -1,11 +1,13 @@
 // What the findings mean for actual data. This file is only here for its proofs.
 
 import ./cardinality { analyze, check_plan, populations_for }
+import ./internal/ceilings { Most }
 import ./internal/chain {
   Chain, Step, are_joined, can_be_multiplied, product_of_maxes, product_of_mins,
 }
 import ./internal/demands { Demand, is_chain }
 import ./internal/empty_types { EmptyType }
+import ./internal/largest { Goal, can_have }
 import ./internal/model { Bounds, End, Model, Relationship, Side }
 import ./internal/needs { is_needed, is_self_sufficient }
 import ./internal/plan { Planned, keeps_maximums, reaches_minimums, stand_for }
@@ -13,7 +15,7 @@ import ./internal/populations { Populations, can_share, count_in, satisfy_bounds
 import ./internal/shortfalls { Shortfall, shortfall_is_explained, shortfall_is_needed }
 import ./internal/smallest { Rival, are_fewest_links, has_fewest_records, least_total, step_is_met }
 import ./internal/unreachable_limits { UnreachableLimit }
-import ./internal/verdict { LowMaximums, suit_plan }
+import ./internal/verdict { LowMaximums, heeds_empty_types, is_most, suit_plan }
 
 part internal/dealing, internal/lemmas, internal/plan_lemmas, internal/rivals
 
@@ -370,6 +372,50 @@ pub spec fn has_only_needed(populations: Populations, dataset: Dataset, model: M
   (every name in model.types {
     if count_in(populations.records, name) > 0 { population(dataset, name) > 0 }
   }) and if populations.are_smallest { is_no_smaller(dataset, populations, model) }
+}
+
+// Some data that meets the plan has that many records and none has more, or else it can have more
+// than any number.
+pub spec fn is_true_most(most: Most, type_name: Str, model: Model, plan: [Planned]) -> Bool {
+  opaque
+
+  match most {
+    :records(count) => (any dataset: Dataset {
+      meets_plan(dataset, model, plan) and population(dataset, type_name) == count.value()
+    })
+      and every dataset: Dataset {
+        if meets_plan(dataset, model, plan) { population(dataset, type_name) <= count.value() }
+      }
+    :no_limit => every goal: Goal {
+      any dataset: Dataset {
+        meets_plan(dataset, model, plan) and population(dataset, type_name) >= goal.records
+      }
+    }
+    :not_known => true
+  }
+}
+
+// A plan that works gives every type's most records, and each that's known is right.
+pub proof fn most_records_are_right(model: Model, plan: [Planned]) {
+  claim if check_plan(model, plan) returns verdict and verdict is :works(workable) {
+    every name in model.types {
+      workable.most_records.get(name) is some(most) and is_true_most(most, name, model, plan)
+    }
+  }
+
+  prove every bounds: List<Bounds> {
+    every most: Most {
+      every number in 0..model.types.size {
+        if stand_for(bounds, plan, model) and is_most(most, number, model, bounds) {
+          is_true_most(most, model.types.key_at(number), model, plan)
+        }
+      }
+    }
+  } by {
+    if stand_for(bounds, plan, model) and is_most(most, number, model, bounds) {
+      most_holds_of_data(model, plan, bounds, most, number)
+    }
+  }
 }
 
 // If it's said that a plan can't be met, no data with plain links meets it.

@@ -7,10 +7,16 @@ import big { Nat }
 import ./agenda { Agenda }
 import ./balance { Balance }
 import ./chain { Step }
-import ./model { Bounds, End, Model }
+import ./largest {
+  Goal, all_steps_allow, are_reachable, can_have, is_under, lies_within,
+  reachable_counts_can_be_had, step_allows, step_allows_counts,
+}
+import ./model { Bounds, Model }
 import ./network { Arc, Network, number_of }
+import ./plan { are_valid, keeps_maximums }
 import ./ratio { floor_div, nat }
 import ./sizing { grow, least_partners }
+import ./smallest { Rival }
 
 pub type Most = records(Nat) | no_limit | not_known
 
@@ -24,6 +30,12 @@ pub Most is Shown {
   }
 }
 
+pub spec fn leaves_empty(rival: Rival, is_empty: [Bool]) -> Bool {
+  every number, must_be_empty in is_empty {
+    if must_be_empty { rival.count(number) == 0 }
+  }
+}
+
 // Returns a number that each type can't exceed, or none if nothing holds it down. Where the search
 // is cut short, the type may not be able to reach it.
 pub fn find_ceilings(
@@ -32,6 +44,19 @@ pub fn find_ceilings(
   bounds: [Bounds],
   is_empty: [Bool],
 ) -> List<Nat?> {
+  proved require every arc in network.arcs {
+    (arc.from == arc.to) == (arc.step.from == arc.step.to)
+  }
+
+  claim result.size == network.type_count
+  claim every rival: Rival {
+    if rival.meets_arcs(network)
+        and keeps_maximums(rival, bounds)
+        and leaves_empty(rival, is_empty) {
+      is_under(rival, result)
+    }
+  }
+
   var ceilings = List.filled_by(network.type_count, number => {
     if is_empty[number] { some(nat(0)) } else { bounds[number].max().map(max => nat(max)) }
   })
@@ -43,16 +68,18 @@ pub fn find_ceilings(
   }
 
   // This can come last, since a type that drops to 0 does nothing but take others down to 0.
-  spread_back(network, arc => {
-    lacks_partners = ceilings[arc.to] is some(most) and most.compare(arc.step.partners()) < 0
-    lacks_partners and lower(edit ceilings[arc.from], nat(0))
-  })
+  spread_back(network, arc => lower_by_partners(edit ceilings, arc))
 
   ceilings
 }
 
 // Lowers a group's ceilings until its ratios hold or the agenda gives up, and then passes them on.
 fn settle(edit ceilings: List<Nat?>, network: Network, balance: Balance, group: Size) {
+  claim ceilings.size == old ceilings.size
+  claim every rival: Rival {
+    if rival.meets_arcs(network) and is_under(rival, old ceilings) { is_under(rival, ceilings) }
+  }
+
   members = balance.groups.members(group)
   var agenda = Agenda(:falling, network, balance, group)
   for member in members {
@@ -78,10 +105,31 @@ fn settle(edit ceilings: List<Nat?>, network: Network, balance: Balance, group: 
 
 // Makes an arc's source as small as its ratio demands, and returns whether that changed it.
 fn lower_by_ratio(edit ceilings: List<Nat?>, arc: Arc) -> Bool {
+  claim ceilings.size == old ceilings.size
+  claim every rival: Rival {
+    if rival.meets_arc(arc) and is_under(rival, old ceilings) { is_under(rival, ceilings) }
+  }
+
   ratio = arc.ratio else return false
   most = ceilings[arc.to] else return false
   allowed = floor_div(most.mul(ratio.denominator), ratio.numerator)
   lower(edit ceilings[arc.from], allowed)
+}
+
+// Leaves an arc's source no records if one wouldn't find enough partners. Returns whether it had
+// any.
+fn lower_by_partners(edit ceilings: List<Nat?>, arc: Arc) -> Bool {
+  claim ceilings.size == old ceilings.size
+  claim every rival: Rival {
+    if rival.meets_arc(arc)
+        and (arc.from == arc.to) == (arc.step.from == arc.step.to)
+        and is_under(rival, old ceilings) {
+      is_under(rival, ceilings)
+    }
+  }
+
+  most = ceilings[arc.to] else return false
+  most.compare(arc.step.partners()) < 0 and lower(edit ceilings[arc.from], nat(0))
 }
 
 fn lower(edit ceiling: Nat?, take allowed: Nat) -> Bool {
@@ -110,6 +158,22 @@ pub fn find_most(
   ceilings: [Nat?],
   fitting: [Nat],
 ) -> List<Most> {
+  proved require are_valid(bounds, model), ceilings.size == bounds.size
+  claim result.size == ceilings.size
+  claim every number, most in result {
+    if most is :records(count) {
+      ceilings[number] is some(ceiling)
+        and ceiling.value() == count.value()
+        and can_have(model, bounds, number, count.value())
+    }
+  }
+
+  claim every number, most in result {
+    if most is :no_limit {
+      every goal: Goal { can_have(model, bounds, number, goal.records) }
+    }
+  }
+
   // A search that was cut short leaves some steps unmet. Their sources fall back on what fits.
   var reached = copy ceilings
   spread_back(network, arc => {
@@ -118,9 +182,28 @@ pub fn find_most(
   })
 
   // Multiples of any sizes that fit the model show that the types with no limit can really grow.
-  var unit = least_partners(network, reached.map(most => most != nat(0)))
-  _ = grow(edit unit, network, balance)
+  var sizes = least_partners(network, reached.map(most => most != nat(0)))
+  _ = grow(edit sizes, network, balance)
+  unit = sizes.map(size => some(size))
   if not can_be_reached(reached, unit, model, bounds) { panic("the most records break a bound") }
+
+  prove every number, most in reached {
+    every goal: Goal {
+      if most is none { can_have(model, bounds, number, goal.records) }
+    }
+  } by {
+    if most is none {
+      reachable_counts_can_be_had(reached, unit, model, bounds, number, goal.records)
+    }
+  }
+
+  prove every number, most in reached {
+    if most is some(count) { can_have(model, bounds, number, count.value()) }
+  } by {
+    if most is some(count) {
+      reachable_counts_can_be_had(reached, unit, model, bounds, number, count.value())
+    }
+  }
 
   List.filled_by(ceilings.size, number => {
     if reached[number] != ceilings[number] { return Most.not_known }
@@ -129,22 +212,22 @@ pub fn find_most(
 }
 
 // Checks the numbers against the model and the planned bounds alone, without trusting the search.
-fn can_be_reached(reached: [Nat?], unit: [Nat], model: Model, bounds: [Bounds]) -> Bool {
+fn can_be_reached(reached: [Nat?], unit: [Nat?], model: Model, bounds: [Bounds]) -> Bool {
+  claim if result { are_reachable(reached, unit, model, bounds) }
+
+  if reached.size != bounds.size or unit.size != bounds.size { return false }
   for number, most in reached {
     if not is_within(most, bounds[number]) { return false }
-    if unit[number].is_zero() and most != nat(0) { return false }
+    size = unit[number] else return false
+    if size.is_zero() and most != nat(0) { return false }
   }
 
-  meet_steps(reached, model) and meet_steps(unit.map(size => some(size)), model)
+  meet_steps(reached, model) and meet_steps(unit, model)
 }
 
 // Here and below, a count of none stands for one that's as large as anyone likes.
 pub fn is_within(count: Nat?, bounds: Bounds) -> Bool {
-  claim if result and count is some(size) {
-    size.value() >= bounds.min() and if bounds.max() is some(most) { size.value() <= most }
-  }
-
-  claim if result and count is none { bounds.max() is none }
+  claim if result { lies_within(count, bounds) }
 
   records = count else return bounds.max() is none
   if records.compare(nat(bounds.min())) < 0 { return false }
@@ -153,18 +236,32 @@ pub fn is_within(count: Nat?, bounds: Bounds) -> Bool {
 }
 
 fn meet_steps(counts: [Nat?], model: Model) -> Bool {
+  claim if result { all_steps_allow(counts, model) }
+
   for name, relationship in model.relationships {
-    for end in End.all {
-      step = Step.across(name, relationship, end)
-      (from, to) = (number_of(model, step.from), number_of(model, step.to))
-      if step.min >= 1 and not is_met(step, counts[from], counts[to]) { return false }
+    invariant every step: Step {
+      if step.is_declared_in(model) and not _rest.has(step.relationship) {
+        step_allows_counts(step, counts, model)
+      }
     }
+
+    if not meet_step(counts, Step.across(name, relationship, :first), model) { return false }
+    if not meet_step(counts, Step.across(name, relationship, :second), model) { return false }
   }
 
   true
 }
 
+fn meet_step(counts: [Nat?], step: Step, model: Model) -> Bool {
+  claim if result and step.is_declared_in(model) { step_allows_counts(step, counts, model) }
+
+  step.min == 0
+    or is_met(step, counts[number_of(model, step.from)], counts[number_of(model, step.to)])
+}
+
 fn is_met(step: Step, from: Nat?, to: Nat?) -> Bool {
+  claim if result and step.min >= 1 and (step.max else 0) >= 0 { step_allows(step, from, to) }
+
   if from == nat(0) { return true }
   targets = to else return true
   if targets.compare(step.partners()) < 0 { return false }

@@ -42,7 +42,7 @@ test "a search that's cut short leaves its own types unknown, and those that nee
 test "the check rejects numbers that break the plan or the model, or that nothing can grow to" {
   model = model_of([("membership", "Team", :exactly(3), "Person", :exactly(1))])
   bounds: List<Bounds> = [:any_number, :between(3, 8)]
-  unit = [nat(1), nat(3)]
+  unit: List<Nat?> = [nat(1), nat(3)]
   expect can_be_reached([nat(2), nat(6)], unit, model, bounds)
   expect not can_be_reached([nat(3), nat(9)], unit, model, bounds)
   expect not can_be_reached([nat(0), nat(0)], unit, model, bounds)

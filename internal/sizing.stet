@@ -102,12 +102,12 @@ pub fn populations_of(model: Model, sizes: [Nat], are_smallest: Bool) -> Populat
   Populations { records, links: fewest_links(model, records), are_smallest }
 }
 
-fn by_name(model: Model, sizes: [Nat]) -> Map<Text, Nat> {
+pub fn by_name<Count: Copy + Equal + Owned>(model: Model, sizes: [Count]) -> Map<Text, Count> {
   claim every number in 0..model.types.size {
     result.get(model.types.key_at(number)) == sizes.get(number)
   }
 
-  var records = Map<Text, Nat>()
+  var records = Map<Text, Count>()
   for name in model.types { records[name] = sizes[number_of(model, name)] }
   records
 }

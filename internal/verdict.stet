@@ -2,16 +2,17 @@
 
 import big { Nat }
 import ./balance { Balance }
-import ./ceilings { Most, find_ceilings, find_most, is_within }
+import ./ceilings { Most, find_ceilings, find_most, is_within, leaves_empty }
 import ./chain { explained }
 import ./demands { Demands, demands_are_met }
-import ./empty_types { EmptyType }
+import ./empty_types { EmptyType, are_explained }
+import ./largest { Goal, can_have }
 import ./model { Bounds, Model }
-import ./network { Network, number_of }
-import ./plan { are_valid, reaches_minimums }
+import ./network { Network }
+import ./plan { are_valid, keeps_maximums, reaches_minimums }
 import ./populations { Populations, count_in, listed, satisfy_bounds }
 import ./shortfalls { Shortfall, find_shortfalls }
-import ./sizing { grow, populations_of }
+import ./sizing { by_name, grow, populations_of }
 import ./smallest { Rival, are_fewest_links }
 
 pub type Verdict =
@@ -121,9 +122,38 @@ pub spec fn suit_plan(populations: Populations, model: Model, bounds: [Bounds]) 
     }
 }
 
+// The rival has no records of a type that's been shown to be empty, as no real data does.
+pub spec fn heeds_empty_types(rival: Rival, model: Model) -> Bool {
+  every empty: EmptyType {
+    if empty.follows_from(model) { rival.count_of(empty.name, model) == 0 }
+  }
+}
+
+pub spec fn is_most(most: Most, type_number: Int, model: Model, bounds: [Bounds]) -> Bool {
+  match most {
+    :records(count) => can_have(model, bounds, type_number, count.value()) and every rival: Rival {
+      if rival.meets_steps(model)
+          and keeps_maximums(rival, bounds)
+          and heeds_empty_types(rival, model) {
+        rival.count(type_number) <= count.value()
+      }
+    }
+    :no_limit => every goal: Goal { can_have(model, bounds, type_number, goal.records) }
+    :not_known => true
+  }
+}
+
+pub spec fn are_most(most_records: Map<Text, Most>, model: Model, bounds: [Bounds]) -> Bool {
+  every number in 0..model.types.size {
+    most_records.get(model.types.key_at(number)) is some(most)
+      and is_most(most, number, model, bounds)
+  }
+}
+
 pub spec fn Verdict.follows_from(self, model: Model, bounds: [Bounds]) -> Bool {
   match self {
     :works(workable) => suit_plan(workable.populations, model, bounds)
+      and are_most(workable.most_records, model, bounds)
     :cannot_be_met(obstacle) => obstacle.follows_from(model, bounds)
     :not_settled => true
   }
@@ -135,22 +165,31 @@ pub fn judge(
   network: Network,
   balance: Balance,
   bounds: [Bounds],
-  is_empty: [Bool],
+  why_empty: [EmptyType?],
 ) -> Verdict {
   proved require network.describes(model), are_valid(bounds, model)
+  proved require are_explained(why_empty, model)
   claim result.follows_from(model, bounds)
 
   demands = Frozen.of(Demands.of(model, network, balance, bounds))
   if find_low_maximums(model, bounds, demands) is some(low) { return :cannot_be_met(:too_low(low)) }
 
+  is_empty = why_empty.map(entry => entry is not none)
   ceilings = find_ceilings(network, balance, bounds, is_empty)
   populations = find_populations(model, network, balance, bounds, demands.value, ceilings)
     else return :not_settled
 
   most = find_most(model, network, balance, bounds, ceilings, populations.records.values())
-  var most_records = Map<Text, Most>()
-  for name in model.types { most_records[name] = most[number_of(model, name)] }
-  :works(Workable { populations, most_records })
+  prove every rival: Rival {
+    if rival.meets_steps(model) { rival.meets_arcs(network) }
+  }
+
+  prove every rival: Rival {
+    if heeds_empty_types(rival, model) { leaves_empty(rival, is_empty) }
+  }
+
+  prove every number, each in most { is_most(each, number, model, bounds) }
+  :works(Workable { populations, most_records: by_name(model, most) })
 }
 
 fn find_low_maximums(model: Model, bounds: [Bounds], demands: Frozen<Demands>) -> LowMaximums? {
