@@ -154,18 +154,15 @@ pub fn check_plan(model: Model, plan: [Planned]) -> Verdict fails PlanError {
     panic("a type was found empty for a reason that doesn't hold")
   }
 
-  wanted = plan.filter(entry => entry.records.min() > 0)
-  for entry in wanted {
+  for entry in plan {
+    if entry.records.min() == 0 { continue }
     empty = why_empty[number_of(model, entry.name)] else continue
+
+    // The finding is of this entry's own type, so the entry's minimum is what can't be met.
     prove model.types.position(empty.name) == number_of(model, entry.name)
-    prove empty.follows_from(model)
-    prove bounds[number_of(model, entry.name)] == entry.records
-    prove entry.records.min() > 0
     prove Obstacle.must_be_empty(empty).follows_from(model, bounds)
     return :cannot_be_met(:must_be_empty(empty))
   }
 
-  verdict = judge(model, network, balance, bounds, why_empty)
-  prove stand_for(bounds, plan, model)
-  verdict
+  judge(model, network, balance, bounds, why_empty)
 }

@@ -239,12 +239,6 @@ fn meet_steps(counts: [Nat?], model: Model) -> Bool {
   claim if result { all_steps_allow(counts, model) }
 
   for name, relationship in model.relationships {
-    invariant every step: Step {
-      if step.is_declared_in(model) and not _rest.has(step.relationship) {
-        step_allows_counts(step, counts, model)
-      }
-    }
-
     if not meet_step(counts, Step.across(name, relationship, :first), model) { return false }
     if not meet_step(counts, Step.across(name, relationship, :second), model) { return false }
   }

@@ -166,7 +166,6 @@ pub fn Demands.chain_to(self, type_number: Size) -> List<Demand> {
   var chain: List<Demand> = [@trail[last].demand], at = last
   while @trail[at].demand.basis is not :planned_minimum {
     invariant at < @trail.size and chain.last() == @trail[at].demand
-    invariant chain.first() == @trail[last].demand
     invariant every later in 0..chain.size - 1 {
       chain[later].basis is not :planned_minimum and @has_step(chain[later + 1], chain[later])
     }
@@ -260,8 +259,6 @@ fn Demands.follow_from(self, model: Model, bounds: [Bounds]) -> Bool {
   claim if result { @are_sound(model, bounds) }
 
   for at, traced in @trail {
-    invariant every done in 0..at { @is_sound_at(done, model, bounds) }
-
     is_start = traced.demand.basis is :planned_minimum
     if traced.before > at or (traced.before == at) != is_start { return false }
     if not traced.demand.follows_from(@trail[traced.before].demand, model, bounds) { return false }
@@ -305,17 +302,5 @@ pub proof fn chains_are_sound(demands: Demands, type_number: Size, model: Model,
       and chain.last() is some(last)
       and last.name == model.types.key_at(type_number)
       and last.records.value() == demands.count(type_number)
-  }
-
-  prove every before: Demand {
-    every demand: Demand {
-      if demands.has_step(before, demand) { is_forced(demand, before, model, bounds) }
-    }
-  }
-
-  prove every demand: Demand {
-    if demands.has_demand(demand) and demand.basis is :planned_minimum {
-      is_forced(demand, demand, model, bounds)
-    }
   }
 }

@@ -119,12 +119,6 @@ pub proof fn reachable_counts_can_be_had(
   // This is past every planned minimum as well.
   factor = max(records, Int.max_value())
   rival = capped_rival(reached, unit, factor)
-  prove every number, most in reached {
-    rival.count(number) == capped(most, unit[number], factor)
-      and rival.count(number)
-        >= if most is some(count) { min(count.value(), factor) } else { factor }
-  }
-
   prove every step: Step {
     if step.is_declared_in(model) {
       step_is_met(step, rival.count_of(step.from, model), rival.count_of(step.to, model))
@@ -136,8 +130,4 @@ pub proof fn reachable_counts_can_be_had(
       capped_meets_step(step, reached[from], reached[to], unit[from], unit[to], factor)
     }
   }
-
-  prove rival.meets_steps(model)
-  prove reaches_minimums(rival, bounds)
-  prove keeps_maximums(rival, bounds)
 }

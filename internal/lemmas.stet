@@ -242,11 +242,6 @@ proof fn explained_types_are_impossible(model: Model) {
   }
 }
 
-proof fn step_joins_declared_types(model: Model, step: Step) {
-  require step.is_declared_in(model)
-  claim model.types.has(step.from) and model.types.has(step.to)
-}
-
 proof fn explained_type_is_declared(model: Model, empty: EmptyType) {
   require empty.follows_from(model)
   claim model.types.has(empty.name)

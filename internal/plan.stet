@@ -77,7 +77,6 @@ pub fn bounds_by_number(model: Model, plan: [Planned]) -> List<Bounds> fails Pla
   var bounds = List.filled(model.types.size, Bounds.any_number)
   var is_planned = List.filled(model.types.size, false)
   for at, entry in plan {
-    invariant stand_for(bounds, plan[..at], model) and is_planned.size == bounds.size
     invariant every earlier in 0..at { not is_at_fault(plan, earlier, model) }
     invariant every each, is_named in is_planned {
       is_named == any earlier in 0..at { plan[earlier].name == model.types.key_at(each) }

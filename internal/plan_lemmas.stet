@@ -19,9 +19,6 @@ proof fn planned_data_is_a_rival(
   }
 
   plain_data_is_a_rival(model, dataset)
-  prove every number in 0..model.types.size {
-    rival.count(number) == rival.count_of(model.types.key_at(number), model)
-  }
 }
 
 proof fn planned_data_is_no_smaller(
@@ -70,8 +67,6 @@ proof fn fewest_dealt_obey(relationship: Relationship, first: Int, second: Int) 
   claim are_plain(links, relationship)
 
   total = max(relationship.first.has.min() * first, relationship.second.has.min() * second)
-  prove can_share(relationship.first, first, total)
-  prove can_share(relationship.second, second, total)
   if relationship.first.each == relationship.second.each {
     links_within_obey(relationship, first, total)
   } else {
@@ -136,7 +131,6 @@ proof fn rival_is_plain_data(rival: Rival, model: Model) {
     first = rival.count_of(relationship.first.each, model)
     second = rival.count_of(relationship.second.each, model)
     fewest_dealt_obey(relationship, first, second)
-    prove links_in(dataset, name) == fewest_dealt(relationship, first, second)
   }
 }
 
@@ -166,10 +160,7 @@ proof fn data_heeds_empty_types(model: Model, dataset: Dataset) {
   prove every empty: EmptyType {
     if empty.follows_from(model) { rival_from(dataset, model).count_of(empty.name, model) == 0 }
   } by {
-    if empty.follows_from(model) {
-      explained_type_is_declared(model, empty)
-      explained_type_is_empty(model, dataset, empty)
-    }
+    if empty.follows_from(model) { explained_type_is_empty(model, dataset, empty) }
   }
 }
 

@@ -73,7 +73,6 @@ proof fn plain_data_is_a_rival(model: Model, dataset: Dataset) {
       step_is_met(step, rival.count_of(step.from, model), rival.count_of(step.to, model))
     }
   } by {
-    step_joins_declared_types(model, step)
     plain_data_meets_step(model, dataset, step)
   }
 }

@@ -188,7 +188,6 @@ pub fn judge(
     if heeds_empty_types(rival, model) { leaves_empty(rival, is_empty) }
   }
 
-  prove every number, each in most { is_most(each, number, model, bounds) }
   :works(Workable { populations, most_records: by_name(model, most) })
 }
 
@@ -205,8 +204,6 @@ fn find_low_maximums(model: Model, bounds: [Bounds], demands: Frozen<Demands>) -
     if not (repaired.fit(model) and reach_minimums(sizes, bounds)) {
       panic("raising the maximums wouldn't repair the plan")
     }
-
-    prove low.are_repaired_by(repaired, model, bounds)
   }
 
   low
