@@ -8,6 +8,7 @@ import ./internal/ceilings
 import ./internal/chain as chains
 import ./internal/demands
 import ./internal/empty_types { are_explained, find_empty_types }
+import ./internal/judging { judge }
 import ./internal/model as models
 import ./internal/needs { find_needed_types, is_needed }
 import ./internal/network { Network, number_of }
@@ -18,7 +19,7 @@ import ./internal/shortfalls
 import ./internal/sizing { suggest }
 import ./internal/smallest { are_fewest_links, has_fewest_records }
 import ./internal/unreachable_limits { find_unreachable_limits }
-import ./internal/verdict as verdicts { judge }
+import ./internal/verdict as verdicts
 
 pub type Model = models.Model
 pub type ModelError = models.ModelError

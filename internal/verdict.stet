@@ -1,18 +1,13 @@
-// Whether a plan works, and how that's put into words.
+// Whether a plan works, how that's put into words, and what each answer promises.
 
-import big { Nat }
-import ./balance { Balance }
-import ./ceilings { Most, find_ceilings, find_most, is_within, leaves_empty }
+import ./ceilings { Most }
 import ./chain { explained }
-import ./demands { Demands, demands_are_met }
-import ./empty_types { EmptyType, are_explained }
+import ./empty_types { EmptyType }
 import ./largest { Goal, can_have }
 import ./model { Bounds, Model }
-import ./network { Network }
-import ./plan { are_valid, keeps_maximums, reaches_minimums }
+import ./plan { keeps_maximums, reaches_minimums }
 import ./populations { Populations, count_in, listed, satisfy_bounds }
-import ./shortfalls { Shortfall, find_shortfalls }
-import ./sizing { by_name, grow, populations_of }
+import ./shortfalls { Shortfall }
 import ./smallest { Rival, are_fewest_links }
 
 pub type Verdict =
@@ -77,7 +72,7 @@ pub spec fn Obstacle.follows_from(self, model: Model, bounds: [Bounds]) -> Bool 
   }
 }
 
-spec fn LowMaximums.follow_from(self, model: Model, bounds: [Bounds]) -> Bool {
+pub spec fn LowMaximums.follow_from(self, model: Model, bounds: [Bounds]) -> Bool {
   not @shortfalls.is_empty()
     and (every shortfall in @shortfalls { shortfall.follows_from(model, bounds) })
     and if not @is_cut_short {
@@ -104,6 +99,7 @@ pub spec fn LowMaximums.are_repaired_by(
   }
 }
 
+// The populations fit the model and the plan, and have nothing that they're known not to need.
 pub spec fn suit_plan(populations: Populations, model: Model, bounds: [Bounds]) -> Bool {
   satisfy_bounds(populations, model)
     and are_fewest_links(populations.links, populations.records, model)
@@ -157,113 +153,4 @@ pub spec fn Verdict.follows_from(self, model: Model, bounds: [Bounds]) -> Bool {
     :cannot_be_met(obstacle) => obstacle.follows_from(model, bounds)
     :not_settled => true
   }
-}
-
-// No type with a planned minimum above 0 may be empty.
-pub fn judge(
-  model: Model,
-  network: Network,
-  balance: Balance,
-  bounds: [Bounds],
-  why_empty: [EmptyType?],
-) -> Verdict {
-  proved require network.describes(model), are_valid(bounds, model)
-  proved require are_explained(why_empty, model)
-  claim result.follows_from(model, bounds)
-
-  demands = Frozen.of(Demands.of(model, network, balance, bounds))
-  if find_low_maximums(model, bounds, demands) is some(low) { return :cannot_be_met(:too_low(low)) }
-
-  is_empty = why_empty.map(entry => entry is not none)
-  ceilings = find_ceilings(network, balance, bounds, is_empty)
-  populations = find_populations(model, network, balance, bounds, demands.value, ceilings)
-    else return :not_settled
-
-  most = find_most(model, network, balance, bounds, ceilings, populations.records.values())
-  prove every rival: Rival {
-    if rival.meets_steps(model) { rival.meets_arcs(network) }
-  }
-
-  prove every rival: Rival {
-    if heeds_empty_types(rival, model) { leaves_empty(rival, is_empty) }
-  }
-
-  :works(Workable { populations, most_records: by_name(model, most) })
-}
-
-fn find_low_maximums(model: Model, bounds: [Bounds], demands: Frozen<Demands>) -> LowMaximums? {
-  proved require are_valid(bounds, model), demands.value.are_sound(model, bounds)
-  claim if result is some(low) { low.follow_from(model, bounds) }
-
-  shortfalls = find_shortfalls(model, bounds, demands)
-  if shortfalls.is_empty() { return none }
-  low = LowMaximums { shortfalls, is_cut_short: demands.is_cut_short }
-  if not low.is_cut_short {
-    sizes = demands.value.sizes()
-    repaired = populations_of(model, sizes, are_smallest: true)
-    if not (repaired.fit(model) and reach_minimums(sizes, bounds)) {
-      panic("raising the maximums wouldn't repair the plan")
-    }
-  }
-
-  low
-}
-
-// Returns none if the search was cut short, and what it found doesn't fit.
-fn find_populations(
-  model: Model,
-  network: Network,
-  balance: Balance,
-  bounds: [Bounds],
-  demands: Demands,
-  ceilings: [Nat?],
-) -> Populations? {
-  proved require network.describes(model), are_valid(bounds, model)
-  proved require demands.are_sound(model, bounds)
-  claim if result is some(populations) { suit_plan(populations, model, bounds) }
-  claim if result is none { demands.is_cut_short }
-
-  forced = demands.sizes()
-  var sizes = copy forced, are_smallest = true
-  if demands.is_cut_short {
-    // These sizes can overshoot the plan, but the smaller of two solutions is a solution too.
-    are_smallest = grow(edit sizes, network, balance)
-    cap(edit sizes, ceilings)
-  }
-
-  if any number, size in sizes { forced[number].is_zero() and not size.is_zero() } {
-    panic("the wrong types were given records")
-  }
-
-  prove every rival: Rival {
-    if rival.meets_steps(model) and reaches_minimums(rival, bounds) {
-      rival.meets_arcs(network) and rival.is_at_least(forced)
-    }
-  } by {
-    if rival.meets_steps(model) and reaches_minimums(rival, bounds) {
-      demands_are_met(demands, model, bounds, rival)
-    }
-  }
-
-  populations = populations_of(model, sizes, are_smallest)
-  if populations.fit(model) and are_within(sizes, bounds) { return populations }
-  if not demands.is_cut_short { panic("the suggested populations break a bound") }
-  none
-}
-
-fn cap(edit sizes: List<Nat>, ceilings: [Nat?]) {
-  claim sizes.size == old sizes.size
-  claim every number, size in sizes { size.value() <= (old sizes)[number].value() }
-
-  for number, ceiling in ceilings {
-    if ceiling is some(most) and most.compare(sizes[number]) < 0 { sizes[number] = most }
-  }
-}
-
-fn reach_minimums(sizes: [Nat], bounds: [Bounds]) -> Bool {
-  every number, planned in bounds { is_within(sizes[number], :at_least(planned.min())) }
-}
-
-fn are_within(sizes: [Nat], bounds: [Bounds]) -> Bool {
-  every number, planned in bounds { is_within(sizes[number], planned) }
 }
