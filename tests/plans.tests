@@ -112,7 +112,14 @@ test "each shortfall follows from its reason, and raising them all repairs the p
   for seed in 0..1500 {
     model = sample_model(seed)
     plan = random_plan(model, seed)
-    :cannot_be_met(:too_low(low)) = check_plan(model, plan) else continue
+    verdict = check_plan(model, plan)
+    expect verdict is not :not_settled
+    if verdict is :works(found) {
+      expect found.populations.are_smallest
+      expect found.most_records.all((_, most) => most is not :not_known)
+    }
+
+    :cannot_be_met(:too_low(low)) = verdict else continue
     names = low.shortfalls.map(shortfall => shortfall.name)
     expect names == model.types.keys().filter(name => names.has(name))
     expect not low.is_cut_short
