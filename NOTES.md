@@ -52,7 +52,8 @@ None.
 - If several types with planned minimums must be empty, the first in the plan is given. The order of a
   plan that's accepted changes nothing else.
 - "More may be needed" is printed whenever the search for what the minimums force was cut short, even
-  if that was among types with no planned maximum.
+  if that was among types with no planned maximum. Each shortfall then has the largest number that
+  was found, however long its reason is.
 - A plan that can't be met only counts as such once a chain of steps shows it. Until then it isn't
   settled.
 - A type's most records are only "not known" if the search was cut short for it, or for a type that it
