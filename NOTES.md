@@ -1,7 +1,11 @@
 # Notes
 
 ## Open questions
-None.
+1. How should a self-relationship read when both of its sides have the same words, such as
+   friend/friends? Roles are meant to replace "outgoing" and "incoming", but "each Person has at least
+   2 friends" wouldn't say which side it is, against rule 11. So in just that case, the role is followed
+   by its direction: "2 friends (outgoing)". If you'd rather have the role alone, rule 11 needs an
+   exception.
 
 ## Rules that must always hold
 1. If I'm told that a type must be empty, no finite data that obeys my model has a record of it.
@@ -29,6 +33,9 @@ None.
     I'm given repairs my plan in one go.
 17. Giving up on a plan never counts as "can't be met", and a plan in which every type is planned
     exactly is always settled.
+18. Roles only change wording. I get the same findings, chains, populations and verdicts with them as
+    without.
+19. A model with no roles prints exactly as it does today, that is, as it did before there were roles.
 
 ## Other rules
 - Names are compared exactly, so `Team` and `team` are different types. A relationship may have the
@@ -46,7 +53,14 @@ None.
 - If several wanted types are at fault, `populations_for` names the first that isn't declared, or else
   the first that must be empty. Asking for a type twice is the same as asking once.
 - Every number is printed in plain digits, with no separators.
-- Names are printed as they were given.
+- Names and roles are printed as they were given. If one has a line break, the next line is indented
+  with the reason that it's in.
+- A role is only refused if its singular or its plural has no characters at all, so spaces will do.
+- A role only gets its direction where the other side of its self-relationship would have exactly the
+  same words for that count. That includes a role such as "incoming links" opposite a side with no
+  role, which is itself printed as usual.
+- Steps and findings carry the roles that they print, so `==` tells them from those of the same model
+  without roles.
 - A plan is read in order, and is refused at its first entry that's at fault. A type that's named twice
   is at fault at its second entry, even if both have the same bounds.
 - If several types with planned minimums must be empty, the first in the plan is given. The order of a
