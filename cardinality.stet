@@ -25,6 +25,7 @@ pub type Model = models.Model
 pub type ModelError = models.ModelError
 pub type Relationship = models.Relationship
 pub type Side = models.Side
+pub type Role = models.Role
 pub type Bounds = models.Bounds
 pub type End = models.End
 pub type Step = chains.Step

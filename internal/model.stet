@@ -29,9 +29,24 @@ pub fn Bounds.is_valid(self) -> Bool {
   0 <= @min() <= (@max() else @min())
 }
 
+// The caller's own words for what each record on a side has, such as "parent" and "parents".
+pub data Role { singular: Text, plural: Text }
+
+pub fn Role.is_valid(self) -> Bool { not @singular.is_empty() and not @plural.is_empty() }
+
 // One side of a relationship. `Side { each: "Team", has: :at_least(3) }` says that each team is
 // linked to at least three records of the other side's type.
-pub data Side { each: Text, has: Bounds }
+pub data Side { each: Text, has: Bounds, role: Role? = none }
+
+// A side prints as any record does, except that a role that wasn't given is left out.
+pub Side is Shown {
+  fn text(self) -> Text {
+    // A list quotes its texts just as a record does.
+    name = "{[@each]}"
+    role = if @role is some(given) { ", role: {given}" } else { "" }
+    "Side \{ each: {name[1..name.size - 1]}, has: {@has}{role} }"
+  }
+}
 
 // Which side of a relationship is meant. A type's name can't say, since both sides may have the
 // same.
@@ -58,6 +73,7 @@ pub type ModelError =
   | duplicate_relationship(Text)
   | unknown_type(Text)
   | invalid_bounds(Side)
+  | empty_role(Side)
 
 ModelError is Shown {
   fn text(self) -> Text {
@@ -66,6 +82,7 @@ ModelError is Shown {
       :duplicate_relationship(name) => "the relationship {name} is declared twice"
       :unknown_type(name) => "the record type {name} isn't declared"
       :invalid_bounds(side) => "the bounds on each {side.each} are negative or in the wrong order"
+      :empty_role(side) => "the role for each {side.each} has an empty singular or plural"
     }
   }
 }
@@ -80,7 +97,9 @@ pub type Model {
   }
 
 pub spec fn is_valid_side(types: Set<Text>, side: Side) -> Bool {
-  types.has(side.each) and side.has.is_valid()
+  types.has(side.each)
+    and side.has.is_valid()
+    and if side.role is some(role) { role.singular != "" and role.plural != "" }
 }
 
 // Types have to be declared, because a misspelled name would otherwise hide a cycle.
@@ -132,4 +151,5 @@ pub fn Model.relate(edit self, name: Str, first: Side, second: Side) fails Model
 fn Model.check_side(self, side: Side) fails ModelError {
   if not @types.has(side.each) { fail :unknown_type(side.each) }
   if not side.has.is_valid() { fail :invalid_bounds(side) }
+  if side.role is some(role) and not role.is_valid() { fail :empty_role(side) }
 }

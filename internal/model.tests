@@ -46,6 +46,47 @@ test "bounds that are negative or in the wrong order are refused" {
   expect model.relate("rivalry", good, bad) fails :invalid_bounds(bad)
 }
 
+test "a role can be read back from the side that it was given to, in the very same words" {
+  var model = Model(["Paper", "Person"])
+  role = Role { singular: each("referee", " ", "Gutachter*in\n"), plural: each("referees", " ") }
+  model.relate(
+    "reviews",
+    Side { each: "Paper", has: :at_least(3), role },
+    Side { each: "Person", has: :at_most(5) },
+  )
+
+  expect model.relationships["reviews"].first.role == role
+  expect model.relationships["reviews"].second.role is none
+}
+
+test "a role with an empty word is refused on either side, and can then be declared properly" {
+  var model = Model(["Paper", "Person"])
+  paper = Side {
+    each: "Paper",
+    has: :at_least(3),
+    role: Role { singular: "referee", plural: "referees" },
+  }
+
+  person = Side { each: "Person", has: :at_most(5) }
+  (singular, plural) = each(("referee", ""), ("", "referees"), ("", ""))
+  bad = Side { ..paper, role: Role { singular, plural } }
+  expect model.relate("reviews", bad, person) fails :empty_role(bad)
+  expect model.relate("reviews", person, bad) fails :empty_role(bad)
+  expect model.relationships.is_empty()
+
+  model.relate("reviews", paper, person)
+  expect model.relationships.values() == [Relationship { first: paper, second: person }]
+}
+
+test "a printed side only mentions a role if it has one" {
+  side = Side { each: "Team", has: :between(0, 3) }
+  expect "{side}" == `Side { each: "Team", has: between(0, 3) }`
+  expect "{[Side { ..side, each: "[\"é\"]\n" }]}"
+    == `[Side { each: "[\"é\"]\n", has: between(0, 3) }]`
+  expect "{Side { ..side, role: Role { singular: "cap", plural: "caps" } }}"
+    == `Side { each: "Team", has: between(0, 3), role: Role { singular: "cap", plural: "caps" } }`
+}
+
 test "each mistake is put into words" {
   side = Side { each: "Team", has: :between(3, 2) }
   (mistake, words): (ModelError, Str) = each(
@@ -53,6 +94,7 @@ test "each mistake is put into words" {
     (:duplicate_relationship("rivalry"), "the relationship rivalry is declared twice"),
     (:unknown_type("team"), "the record type team isn't declared"),
     (:invalid_bounds(side), "the bounds on each Team are negative or in the wrong order"),
+    (:empty_role(side), "the role for each Team has an empty singular or plural"),
   )
 
   expect "{mistake}" == words
