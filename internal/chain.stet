@@ -1,13 +1,23 @@
 // Chains of declared limits, and the exact ratios that they force between populations.
 
 import big { Nat }
-import ./model { End, Model, Relationship }
+import ./model { End, Model, Relationship, Role }
 import ./ratio { nat }
 
 // Two limits of one relationship: each `from` has at least `min` links, and each `to` has at most
 // `max`. Both sides count the same links, so min × from ≤ max × to. If there's no `max`, it only
 // says that a `from` can't exist without a `to`. `from` is on the side that `end` names.
-pub data Step { relationship: Text, end: End, from: Text, min: Int, to: Text, max: Int? }
+pub data Step {
+  relationship: Text,
+  end: End,
+  from: Text,
+  min: Int,
+  to: Text,
+  max: Int?,
+  // The words for what each `from` has, and for what each `to` has.
+  from_role: Role? = none,
+  to_role: Role? = none,
+}
 
 pub Step is Shown {
   fn text(self) -> Text {
@@ -18,13 +28,15 @@ pub Step is Shown {
 
 // The step's minimum in words, as the start of a sentence.
 internal fn Step.need(self) -> Text {
-  "In {@relationship}, each {@from} has at least {side_count(@min, @end, @from, @to)}"
+  least = side_count(@min, @end, @from, @to, @from_role)
+  "In {@relationship}, each {@from} has at least {least}"
 }
 
 // The same, followed by its maximum if it has one.
 internal fn Step.limits(self) -> Text {
   max = @max else return @need()
-  "{@need()} and each {@to} has at most {side_count(max, @end.other(), @to, @from)}"
+  most = side_count(max, @end.other(), @to, @from, @to_role)
+  "{@need()} and each {@to} has at most {most}"
 }
 
 // How many `to` it takes to give one `from` its links, if none is repeated or leads back to it.
@@ -45,10 +57,12 @@ pub fn Step.across(name: Str, relationship: Relationship, end: End) -> Step {
     min: near.has.min(),
     to: far.each,
     max: far.has.max(),
+    from_role: near.role,
+    to_role: far.role,
   }
 }
 
-// Whether the model declares these very limits, and they make each `from` need a `to`.
+// Whether the model declares these very limits and roles, and they make each `from` need a `to`.
 pub fn Step.is_declared_in(self, model: Model) -> Bool {
   relationship = model.relationships.get(@relationship) else return false
   near = relationship.side(@end)
@@ -58,6 +72,8 @@ pub fn Step.is_declared_in(self, model: Model) -> Bool {
     and @min == near.has.min()
     and @to == far.each
     and @max == far.has.max()
+    and @from_role == near.role
+    and @to_role == far.role
 }
 
 // Whether each step starts where the one before it ends.
@@ -97,19 +113,24 @@ pub fn explained(headline: Str, reason: Str) -> Text {
   "{headline}\n  {reason.replace("\n", "\n  ")}"
 }
 
-// What each record on one side has, as in "3 Person". Where both sides are the same type, its name
-// can't say which side is meant, so this gives the links' direction instead.
-pub fn side_count(count: Int, end: End, own_type: Str, other_type: Str) -> Text {
-  if own_type == other_type { directed_links(count, end) } else { "{count} {other_type}" }
+// What each record on one side has, as in "3 Person", or with a role, "3 members".
+pub fn side_count(count: Int, end: End, own_type: Str, other_type: Str, role: Role?) -> Text {
+  if own_type == other_type { return self_count(count, end, role) }
+  "{count} {role?.words_for(count) else other_type}"
 }
 
-pub fn directed_links(count: Int, end: End) -> Text {
-  direction = match end {
+// The same, where both sides are the same type. Its name can't say which side is meant, so a side
+// with no role gives its links' direction instead.
+pub fn self_count(count: Int, end: End, role: Role?) -> Text {
+  given = role else return "{count} {direction(end)} {link_or_links(count)}"
+  "{count} {given.words_for(count)}"
+}
+
+fn direction(end: End) -> Str {
+  match end {
     :first => "outgoing"
     :second => "incoming"
   }
-
-  "{count} {direction} {link_or_links(count)}"
 }
 
 // `with_noun` would put commas in the number.

@@ -34,6 +34,10 @@ pub data Role { singular: Text, plural: Text }
 
 pub fn Role.is_valid(self) -> Bool { not @singular.is_empty() and not @plural.is_empty() }
 
+pub fn Role.words_for(self, count: Int) -> Str {
+  if count == 1 { @singular } else { @plural }
+}
+
 // One side of a relationship. `Side { each: "Team", has: :at_least(3) }` says that each team is
 // linked to at least three records of the other side's type.
 pub data Side { each: Text, has: Bounds, role: Role? = none }

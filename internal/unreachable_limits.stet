@@ -2,7 +2,7 @@
 
 import graph { Components, Graph }
 import ./balance { Balance }
-import ./chain { Chain, directed_links, explained, link_or_links, side_count }
+import ./chain { Chain, explained, link_or_links, self_count, side_count }
 import ./empty_types { EmptyType }
 import ./model { End, Model, Side }
 import ./network { Network, number_of }
@@ -37,8 +37,10 @@ pub fn UnreachableLimit.reason(self) -> Text {
   match @cause {
     :tight_cycle(cycle) => "{cycle.value}"
     :other_type_is_empty(empty) => "{empty}"
-    :other_side_allows_none(other) =>
-      "Each {other.each} has at most {side_count(0, @end.other(), other.each, @side.each)}."
+    :other_side_allows_none(other) => {
+      most = side_count(0, @end.other(), other.each, @side.each, other.role)
+      "Each {other.each} has at most {most}."
+    }
   }
 }
 
@@ -50,9 +52,9 @@ pub fn UnreachableLimit.headline(self) -> Text {
   }
 
   links = if @is_in_self_relationship() {
-    directed_links(@forced_count, @end)
+    self_count(@forced_count, @end, @side.role)
   } else {
-    "{@forced_count} {link_or_links(@forced_count)}"
+    "{@forced_count} {@side.role?.words_for(@forced_count) else link_or_links(@forced_count)}"
   }
 
   "In {@relationship}, each {@side.each} always has {links}, {missed}."

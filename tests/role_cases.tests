@@ -1,0 +1,112 @@
+// Models with roles, whose findings were worked out by hand, word for word.
+
+import ../cardinality { Bounds, Model, Role, Side, Step, analyze }
+
+// A role is written as "parent/parents", and a side has none if it's left out.
+fn side(type_name: Str, has: Bounds, role: Str = "") -> Side {
+  (singular, rest) = role.cut('/')
+  Side { each: type_name, has, role: rest.map(plural => Role { singular, plural }) }
+}
+
+fn related(name: Str, first: Side, second: Side) -> Model {
+  var model = Model(Set.of([first.each, second.each]).keys())
+  model.relate(name, first, second)
+  model
+}
+
+test "a side of a self-relationship is printed with its role, or else with its direction" {
+  (role, most) = each(("child/children", "1 child"), ("", "1 incoming link"))
+  model = related(
+    "parenthood",
+    side("Person", :at_least(2), "parent/parents"),
+    side("Person", :at_most(1), role),
+  )
+
+  expect "{analyze(model)}" == """
+    Person must be empty.
+      In parenthood, each Person has at least 2 parents and each Person has at most {most}, so 2 × Person ≤ 1 × Person.
+      That gives 2 × Person ≤ 1 × Person, which only holds if there's no Person.
+
+    No type can have any records.
+    """
+}
+
+test "headlines have roles too" {
+  model = related(
+    "reports_to",
+    side("Employee", :between(0, 1), "manager/managers"),
+    side("Employee", :between(1, 5), "direct report/direct reports"),
+  )
+
+  expect "{analyze(model)}" == """
+    In reports_to, each Employee always has 1 manager, never its minimum of 0.
+    In reports_to, each Employee always has 1 direct report, never its maximum of 5.
+      In reports_to, each Employee has at least 1 direct report and each Employee has at most 1 manager, so 1 × Employee ≤ 1 × Employee.
+      That gives 1 × Employee ≤ 1 × Employee, so a single link away from any of these limits would break it.
+
+    These populations work.
+      Records: Employee 2
+      Links: reports_to 2
+    """
+}
+
+test "a role stands in for the other type's name, but not in a number of records" {
+  var model =
+    related("membership", side("Team", :at_least(3), "member/members"), side("Person", :exactly(1)))
+
+  model.relate(
+    "leadership",
+    side("Person", :exactly(1)),
+    side("Team", :exactly(1), "leader/leaders"),
+  )
+
+  expect "{analyze(model)}" == """
+    Team must be empty.
+    Person must be empty.
+      In membership, each Team has at least 3 members and each Person has at most 1 Team, so 3 × Team ≤ 1 × Person.
+      In leadership, each Person has at least 1 Team and each Team has at most 1 leader, so 1 × Person ≤ 1 × Team.
+      That gives 3 × Team ≤ 1 × Team, which only holds if there's no Team.
+
+    No type can have any records.
+    """
+}
+
+test "a count of 0 takes the plural, in a finding that's printed by itself" {
+  model = related(
+    "holds",
+    side("Account", :at_most(3), "spare card/spare cards"),
+    side("Card", :exactly(0), "owner/owners"),
+  )
+
+  [found] = analyze(model).unreachable_limits else panic("only one limit is unreachable")
+  expect "{found}" == """
+    In holds, each Account always has 0 spare cards, never its maximum of 3.
+      Each Card has at most 0 owners.
+    """
+}
+
+test "roles are printed all along a knock-on effect" {
+  var model = Model(["Door", "Badge", "Guest"])
+  model.relate("opens", side("Door", :any_number, "key/keys"), side("Badge", :any_number))
+  model.relate("holder", side("Badge", :exactly(1), "wearer/wearers"), side("Guest", :any_number))
+  model.relate("invites", side("Guest", :exactly(0)), side("Guest", :exactly(1), "host/hosts"))
+  expect "{analyze(model).unreachable_limits[0]}" == """
+    In opens, each Door always has 0 keys, though it has no maximum.
+      Badge must be empty, because Guest must be.
+        In holder, each Badge has at least 1 wearer.
+        In invites, each Guest has at least 1 host and each Guest has at most 0 outgoing links, so 1 × Guest ≤ 0 × Guest.
+        That gives 1 × Guest ≤ 0 × Guest, which only holds if there's no Guest.
+    """
+}
+
+test "a step that's printed by itself has its roles just as they were given" {
+  model = related(
+    "seating",
+    side("Hall", :between(1000, 2000), `Platz/ {Plätze}, "frei"`),
+    side("Seat", :exactly(1), "HALL /halls"),
+  )
+
+  expect "{Step.across("seating", model.relationships["seating"], :first)}"
+    == `In seating, each Hall has at least 1000  {Plätze}, "frei" and each Seat has at most 1 HALL , `
+      + "so 1000 × Hall ≤ 1 × Seat."
+}
