@@ -26,10 +26,12 @@ pub Demand is Shown {
     limits = match @basis {
       :planned_minimum => return "The plan has at least {@records} {@name}."
       :ratio(step) => step.limits()
-      :partners(step) => if step.from == step.to {
+      :partners(step) => if step.from != step.to {
+        "{step.need()}, all different"
+      } else if step.from_role is none {
         "{step.need()}, all with different records other than itself"
       } else {
-        "{step.need()}, all different"
+        "{step.need()}, all different and none of them itself"
       }
     }
 

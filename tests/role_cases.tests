@@ -1,6 +1,7 @@
-// Models with roles, whose findings were worked out by hand, word for word.
+// Models with roles, whose findings and verdicts were worked out by hand, word for word.
 
-import ../cardinality { Bounds, Model, Role, Side, Step, analyze }
+import ../cardinality { Bounds, Model, Role, Side, Step, analyze, check_plan }
+import ../internal/samples { plan_of }
 
 // A role is written as "parent/parents", and a side has none if it's left out.
 fn side(type_name: Str, has: Bounds, role: Str = "") -> Side {
@@ -109,4 +110,52 @@ test "a step that's printed by itself has its roles just as they were given" {
   expect "{Step.across("seating", model.relationships["seating"], :first)}"
     == `In seating, each Hall has at least 1000  {Plätze}, "frei" and each Seat has at most 1 HALL , `
       + "so 1000 × Hall ≤ 1 × Seat."
+}
+
+fn printed(model: Model, rows: [(Str, Bounds)]) -> Text { "{check_plan(model, plan_of(rows))}" }
+
+test "partners of a record's own type are worded by whether their side has a role" {
+  (role, partners) = each(
+    ("parent/parents", "2 parents, all different and none of them itself"),
+    ("", "2 outgoing links, all with different records other than itself"),
+  )
+
+  model = related(
+    "parenthood",
+    side("Person", :exactly(2), role),
+    side("Person", :any_number, "child/children"),
+  )
+
+  expect printed(model, [("Person", :between(1, 2))]) == """
+    The plan can't be met.
+
+    It takes at least 3 Person, but the plan has at most 2.
+      The plan has at least 1 Person.
+      In parenthood, each Person has at least {partners}, so it takes at least 3 Person.
+    """
+}
+
+test "a ratio in a plan's reason has both of its roles" {
+  model = related(
+    "arrives",
+    side("Flight", :exactly(1), "destination/destinations"),
+    side("Airport", :at_most(30), "arrival/arrivals"),
+  )
+
+  expect printed(model, [("Flight", :at_least(100)), ("Airport", :at_most(3))]) == """
+    The plan can't be met.
+
+    It takes at least 4 Airport, but the plan has at most 3.
+      The plan has at least 100 Flight.
+      In arrives, each Flight has at least 1 destination and each Airport has at most 30 arrivals, so it takes at least 4 Airport.
+    """
+}
+
+test "partners of another type are only said to be different" {
+  model =
+    related("reviews", side("Paper", :at_least(3), "referee/referees"), side("Person", :at_most(5)))
+
+  expect printed(model, [("Paper", :exactly(1)), ("Person", :at_most(2))]).ends_with(
+    "\n  In reviews, each Paper has at least 3 referees, all different, so it takes at least 3 Person."
+  )
 }
