@@ -28,14 +28,14 @@ pub Step is Shown {
 
 // The step's minimum in words, as the start of a sentence.
 internal fn Step.need(self) -> Text {
-  least = side_count(@min, @end, @from, @to, @from_role)
+  least = side_count(@min, @end, @from, @to, @from_role, @to_role)
   "In {@relationship}, each {@from} has at least {least}"
 }
 
 // The same, followed by its maximum if it has one.
 internal fn Step.limits(self) -> Text {
   max = @max else return @need()
-  most = side_count(max, @end.other(), @to, @from, @to_role)
+  most = side_count(max, @end.other(), @to, @from, @to_role, @from_role)
   "{@need()} and each {@to} has at most {most}"
 }
 
@@ -114,16 +114,32 @@ pub fn explained(headline: Str, reason: Str) -> Text {
 }
 
 // What each record on one side has, as in "3 Person", or with a role, "3 members".
-pub fn side_count(count: Int, end: End, own_type: Str, other_type: Str, role: Role?) -> Text {
-  if own_type == other_type { return self_count(count, end, role) }
+pub fn side_count(
+  count: Int,
+  end: End,
+  own_type: Str,
+  other_type: Str,
+  role: Role?,
+  other_role: Role?,
+) -> Text {
+  if own_type == other_type { return self_count(count, end, role, other_role) }
   "{count} {role?.words_for(count) else other_type}"
 }
 
-// The same, where both sides are the same type. Its name can't say which side is meant, so a side
-// with no role gives its links' direction instead.
-pub fn self_count(count: Int, end: End, role: Role?) -> Text {
-  given = role else return "{count} {direction(end)} {link_or_links(count)}"
-  "{count} {given.words_for(count)}"
+// The same, where both sides are the same type. Its name can't say which side is meant, so the
+// words have to. A role that could be taken for the other side is followed by its direction.
+pub fn self_count(count: Int, end: End, role: Role?, other_role: Role?) -> Text {
+  words = self_words(count, end, role)
+  if role is not none and words == self_words(count, end.other(), other_role) {
+    "{count} {words} ({direction(end)})"
+  } else {
+    "{count} {words}"
+  }
+}
+
+fn self_words(count: Int, end: End, role: Role?) -> Text {
+  given = role else return "{direction(end)} {link_or_links(count)}"
+  given.words_for(count)
 }
 
 fn direction(end: End) -> Str {

@@ -4,7 +4,7 @@ import graph { Components, Graph }
 import ./balance { Balance }
 import ./chain { Chain, explained, link_or_links, self_count, side_count }
 import ./empty_types { EmptyType }
-import ./model { End, Model, Side }
+import ./model { End, Model, Role, Side }
 import ./network { Network, number_of }
 
 pub type Limit = minimum | maximum
@@ -27,6 +27,8 @@ pub data UnreachableLimit {
   limit: Limit,
   forced_count: Int,
   cause: Cause,
+  // The role of the relationship's other side, which a headline mustn't be taken to mean.
+  other_role: Role? = none,
 }
 
 pub UnreachableLimit is Shown {
@@ -38,7 +40,7 @@ pub fn UnreachableLimit.reason(self) -> Text {
     :tight_cycle(cycle) => "{cycle.value}"
     :other_type_is_empty(empty) => "{empty}"
     :other_side_allows_none(other) => {
-      most = side_count(0, @end.other(), other.each, @side.each, other.role)
+      most = side_count(0, @end.other(), other.each, @side.each, other.role, @side.role)
       "Each {other.each} has at most {most}."
     }
   }
@@ -52,7 +54,7 @@ pub fn UnreachableLimit.headline(self) -> Text {
   }
 
   links = if @is_in_self_relationship() {
-    self_count(@forced_count, @end, @side.role)
+    self_count(@forced_count, @end, @side.role, @other_role)
   } else {
     "{@forced_count} {@side.role?.words_for(@forced_count) else link_or_links(@forced_count)}"
   }
@@ -74,6 +76,7 @@ pub fn UnreachableLimit.follows_from(self, model: Model) -> Bool {
   relationship = model.relationships.get(@relationship) else return false
   other_side = relationship.side(@end.other())
   if @side != relationship.side(@end) or @side.has.max() == @side.has.min() { return false }
+  if @other_role != other_side.role { return false }
 
   // A step holds the side that it leaves to its minimum, and the one it enters to its maximum.
   (held_at, step_end) = match @limit {
@@ -121,7 +124,15 @@ pub fn find_unreachable_limits(
         continue
       }
 
-      found.push(UnreachableLimit { relationship: name, end, side, limit, forced_count, cause })
+      found.push(UnreachableLimit {
+        relationship: name,
+        end,
+        side,
+        limit,
+        forced_count,
+        cause,
+        other_role: other_side.role,
+      })
     }
   }
 

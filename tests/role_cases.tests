@@ -159,3 +159,48 @@ test "partners of another type are only said to be different" {
     "\n  In reviews, each Paper has at least 3 referees, all different, so it takes at least 3 Person."
   )
 }
+
+test "a role that both sides of a self-relationship have is followed by its direction" {
+  friends = "friend/friends"
+  tight =
+    related("knows", side("Person", :between(2, 4), friends), side("Person", :at_most(2), friends))
+  expect "{analyze(tight)}".starts_with("""
+    In knows, each Person always has 2 friends (outgoing), never its maximum of 4.
+    In knows, each Person always has 2 friends (incoming), never its minimum of 0.
+      In knows, each Person has at least 2 friends (outgoing) and each Person has at most 2 friends (incoming), so 2 × Person ≤ 2 × Person.
+    """)
+
+  expect printed(tight, [("Person", :exactly(2))]).ends_with(
+    "at least 2 friends (outgoing), all different and none of them itself, so it takes at least 3 Person."
+  )
+
+  unused =
+    related("knows", side("Person", :exactly(0), friends), side("Person", :at_most(3), friends))
+  expect "{analyze(unused).unreachable_limits[0]}" == """
+    In knows, each Person always has 0 friends (incoming), never its maximum of 3.
+      Each Person has at most 0 friends (outgoing).
+    """
+}
+
+test "a role only gets its direction where the other side would have the same words" {
+  (first, second, least, most) = each(
+    ("aide/staff", "boss/staff", "2 staff (outgoing)", "1 boss"),
+    ("peer/seniors", "peer/juniors", "2 seniors", "1 peer (incoming)"),
+    ("aide/staff", "staff/bosses", "2 staff", "1 staff"),
+    ("peer/peers", "Peer/Peers", "2 peers", "1 Peer"),
+    ("incoming link/incoming links", "", "2 incoming links (outgoing)", "1 incoming link"),
+    ("outgoing link/outgoing links", "", "2 outgoing links", "1 incoming link"),
+    ("", "outgoing link/outgoing links", "2 outgoing links", "1 outgoing link (incoming)"),
+  )
+
+  model = related("helps", side("A", :at_least(2), first), side("A", :at_most(1), second))
+  expect "{Step.across("helps", model.relationships["helps"], :first)}"
+    == "In helps, each A has at least {least} and each A has at most {most}, so 2 × A ≤ 1 × A."
+}
+
+test "two types that have the same role are told apart by their names alone" {
+  model =
+    related("deals", side("A", :at_least(2), "ally/allies"), side("B", :at_most(2), "ally/allies"))
+  expect "{Step.across("deals", model.relationships["deals"], :first)}"
+    == "In deals, each A has at least 2 allies and each B has at most 2 allies, so 2 × A ≤ 2 × B."
+}
