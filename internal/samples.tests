@@ -96,6 +96,24 @@ pub fn everyday_model(seed: Int) -> Model {
   model
 }
 
+// A few of the model's types in any order, with bounds of every form.
+pub fn random_plan(model: Model, seed: Int) -> List<Planned> {
+  var rng = random.new(seed), names = model.types.keys()
+  rng.shuffle(edit names)
+  names.first_items(rng.below(6)).map(name => {
+    count = rng.below(if rng.below(2) == 0 { 6 } else { 200 })
+    records: Bounds = match rng.below(7) {
+      0 => :exactly(count)
+      1 | 2 => :at_least(count)
+      3 | 4 => :at_most(count)
+      5 => :between(count, count + rng.below(100))
+      else => :any_number
+    }
+
+    Planned { name, records }
+  })
+}
+
 fn common_multiple(a: Int, b: Int) -> Int { a * b / a.gcd(b) }
 
 fn bounds_near(fitting: Int, edit rng: random.Rng) -> Bounds {

@@ -1,32 +1,13 @@
 // Tries what each verdict promises, on models that are too large for a search of every population.
 // The fewest and the most records come from two separate searches, so each can test the other.
 
-import random
 import ../cardinality {
   Bounds, Model, Planned, Shortfall, Verdict, Workable, analyze, check_plan, populations_for,
 }
-import ../internal/samples { everyday_model, random_model, small }
+import ../internal/samples { everyday_model, random_model, random_plan, small }
 
 fn sample_model(seed: Int) -> Model {
   if seed % 10 == 0 { everyday_model(seed) } else { random_model(seed, 8) }
-}
-
-// A few of the model's types in any order, with bounds of every form.
-fn random_plan(model: Model, seed: Int) -> List<Planned> {
-  var rng = random.new(seed), names = model.types.keys()
-  rng.shuffle(edit names)
-  names.first_items(rng.below(6)).map(name => {
-    count = rng.below(if rng.below(2) == 0 { 6 } else { 200 })
-    records: Bounds = match rng.below(7) {
-      0 => :exactly(count)
-      1 | 2 => :at_least(count)
-      3 | 4 => :at_most(count)
-      5 => :between(count, count + rng.below(100))
-      else => :any_number
-    }
-
-    Planned { name, records }
-  })
 }
 
 fn planned(plan: [Planned], name: Str) -> Bounds {
