@@ -2,10 +2,10 @@
 
 import random
 import ../cardinality {
-  Basis, Cause, Chain, Demand, EmptyType, End, Model, Report, Role, Side, Step, UnreachableLimit,
-  Verdict, analyze, check_plan, populations_for,
+  Basis, Cause, Chain, Demand, EmptyType, End, Model, Relationship, Report, Role, Side, Step,
+  UnreachableLimit, Verdict, analyze, check_plan, populations_for,
 }
-import ../internal/samples { random_model, random_plan }
+import ../internal/samples { plan_of, random_model, random_plan }
 
 // There are few of these, so that the two sides of a relationship often have the same.
 const singulars = ["aide", "staff", "T0", "incoming link", "outgoing link"]
@@ -102,5 +102,84 @@ test "roles change no verdict" {
       }
       verdict => { expect verdict == expected }
     }
+  }
+}
+
+// What a side calls `count` of its links, if it has a role.
+fn role_words(side: Side, count: Str) -> Text? {
+  side.role.map(role => if count == "1" { role.singular } else { role.plural })
+}
+
+// Rewords by hand a clause that was printed with no roles, such as "T0 has at most 2 T1, so …".
+fn reworded_clause(clause: Str, relationship: Relationship) -> Text {
+  words = clause.words().map(word => word.trim_suffix(",").trim_suffix("."))
+  counted = if words[1] == "always" { words[3..] } else { words[4..] }
+  (count, is_directed) = (counted[0], counted[1] is "outgoing" | "incoming")
+  is_first = if is_directed {
+    counted[1] == "outgoing"
+  } else {
+    relationship.first.each == words[0]
+  }
+
+  end: End = if is_first { :first } else { :second }
+  role = role_words(relationship.side(end), count) else return clause
+  if not is_directed {
+    return clause.replace(" {count} {counted[1]}", " {count} {role}")
+  }
+
+  opposite = role_words(relationship.side(end.other()), count)
+    else "{if is_first { "incoming" } else { "outgoing" }} {counted[2]}"
+  direction = if role == opposite { " ({counted[1]})" } else { "" }
+  clause
+    .replace(" {count} {counted[1]} {counted[2]}", " {count} {role}{direction}")
+    .replace(
+      "all with different records other than itself",
+      "all different and none of them itself",
+    )
+}
+
+// A line that names no relationship is about the last one that was named.
+fn reworded(text: Str, model: Model) -> Text {
+  var name = "", lines = List<Text>()
+  for line in text.lines() {
+    if line.trim().strip_prefix("In ") is some(rest) { name = rest.cut(',').0 }
+
+    // The number of records that a plan's step comes to isn't a side's count.
+    (limits, outcome) = line.cut_text(", so it takes")
+    parts = limits.split_text("ach ").list()
+    clauses = parts[1..].map(clause => "ach {reworded_clause(clause, model.relationships[name])}")
+    lines.push(parts[0] + clauses.join("") + (outcome.map(rest => ", so it takes{rest}") else ""))
+  }
+
+  lines.join("\n")
+}
+
+// A report, each finding and step by itself, and the verdicts on two plans. The second leaves no
+// room for partners.
+fn printed_in_full(model: Model, seed: Int) -> List<Text> {
+  report = analyze(model)
+  var texts: List<Text> = ["{report}", "{check_plan(model, random_plan(model, seed))}"]
+  texts.push("{check_plan(model, plan_of([("T0", :exactly(1))]))}")
+  for empty in report.empty_types { texts.push("{empty}") }
+  for found in report.unreachable_limits { texts.push("{found}") }
+  for name, relationship in model.relationships {
+    for end in End.all { texts.push("{Step.across(name, relationship, end)}") }
+  }
+
+  texts
+}
+
+test "each side's count is printed with its own role, and nothing else is reworded" {
+  var all = ""
+  for seed in 0..1000 {
+    plain = random_model(seed, 4)
+    model = with_roles(plain, seed)
+    texts = printed_in_full(model, seed)
+    expect texts == printed_in_full(plain, seed).map(text => reworded(text, model))
+    all.add(texts.join("\n"))
+  }
+
+  for rare in ["(incoming), never", "(outgoing).", "none of them itself", "other than itself"] {
+    expect all.contains(rare)
   }
 }
