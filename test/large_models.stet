@@ -4,7 +4,9 @@
 // It can be given two numbers: how many types the broad models have, and how many the deep ones
 // have, where a single chain runs through every type.
 
-import cardinality { Bounds, Model, Planned, Side, Verdict, analyze, check_plan, populations_for }
+import cardinality {
+  Bounds, Model, Planned, Role, Side, Verdict, analyze, check_plan, populations_for,
+}
 import random
 
 fn numbered_types(count: Int) -> Model { Model(List.filled_by(count, number => "T{number}")) }
@@ -119,6 +121,20 @@ fn snug_chain(count: Int) -> Model {
   model
 }
 
+// The same model, with a role on every side.
+fn with_roles(plain: Model) -> Model {
+  var model = Model(plain.types.keys())
+  for name, relationship in plain.relationships {
+    model.relate(
+      name,
+      Side { ..relationship.first, role: Role { singular: "supplier", plural: "suppliers" } },
+      Side { ..relationship.second, role: Role { singular: "customer", plural: "customers" } },
+    )
+  }
+
+  model
+}
+
 data WrongAnswer { shape: Text }
 data TooSlow { shape: Text }
 
@@ -225,6 +241,8 @@ fn main() -> u8 {
   measure("tight ring", ring(deep, 2), 0, 2 * deep)
   measure("broken ring", ring(deep, 3), deep, 0)
   measure("dominoes", dominoes(deep), deep, 0)
+  measure("star with roles", with_roles(star(broad)), 0, broad - 1)
+  measure("tight ring with roles", with_roles(ring(deep, 2)), 0, 2 * deep)
   measure_request("loose tangle", tangle(broad, 1))
 
   measure_plans("loose tangle", tangle(broad, 1))
@@ -233,6 +251,7 @@ fn main() -> u8 {
   measure_plans("hierarchy", hierarchy(broad))
   measure_plans("snug chain", snug_chain(broad))
   measure_plans("tight ring", ring(deep, 2))
+  measure_plans("loose tangle with roles", with_roles(tangle(broad, 1)))
 
   some_records = [Planned { name: "T1", records: :between(1, 1_000_000_000_000) }]
   measure_plan("broken tangle, one type planned", broken_tangle(broad), some_records, :empty)
