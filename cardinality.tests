@@ -149,7 +149,7 @@ test "an unreachable limit with any part wrong is rejected" {
     },
     UnreachableLimit { ..real, end: :second },
     UnreachableLimit { ..real, forced_count: 3 },
-    UnreachableLimit { ..real, other_role: Role { singular: "mentor", plural: "mentors" } },
+    UnreachableLimit { ..real, other_role: Role("mentor", "mentors") },
     UnreachableLimit { ..real, limit: :minimum, forced_count: 4 },
     UnreachableLimit { ..unused, cause: :other_type_is_empty(report.empty_types[0]) },
     UnreachableLimit { ..unused, cause: :other_side_allows_none(owner.second) },

@@ -48,28 +48,26 @@ test "bounds that are negative or in the wrong order are refused" {
 
 test "a role can be read back from the side that it was given to, in the very same words" {
   var model = Model(["Paper", "Person"])
-  role = Role { singular: each("referee", " ", "Gutachter*in\n"), plural: each("referees", " ") }
+  (singular, plural) = (each("referee", " ", "Gutachter*in\n"), each("referees", " "))
   model.relate(
     "reviews",
-    Side { each: "Paper", has: :at_least(3), role },
+    Side { each: "Paper", has: :at_least(3), role: Role(singular, plural) },
     Side { each: "Person", has: :at_most(5) },
   )
 
-  expect model.relationships["reviews"].first.role == role
+  role = model.relationships["reviews"].first.role else panic("the first side has a role")
+  expect role.singular() == singular and role.plural() == plural
+  expect role == Role(singular, plural) and role != Role(singular, "others")
   expect model.relationships["reviews"].second.role is none
 }
 
 test "a role with an empty word is refused on either side, and can then be declared properly" {
   var model = Model(["Paper", "Person"])
-  paper = Side {
-    each: "Paper",
-    has: :at_least(3),
-    role: Role { singular: "referee", plural: "referees" },
-  }
+  paper = Side { each: "Paper", has: :at_least(3), role: Role("referee", "referees") }
 
   person = Side { each: "Person", has: :at_most(5) }
   (singular, plural) = each(("referee", ""), ("", "referees"), ("", ""))
-  bad = Side { ..paper, role: Role { singular, plural } }
+  bad = Side { ..paper, role: Role(singular, plural) }
   expect model.relate("reviews", bad, person) fails :empty_role(bad)
   expect model.relate("reviews", person, bad) fails :empty_role(bad)
   expect model.relationships.is_empty()
@@ -83,8 +81,8 @@ test "a printed side only mentions a role if it has one" {
   expect "{side}" == `Side { each: "Team", has: between(0, 3) }`
   expect "{[Side { ..side, each: "[\"é\"]\n" }]}"
     == `[Side { each: "[\"é\"]\n", has: between(0, 3) }]`
-  expect "{Side { ..side, role: Role { singular: "cap", plural: "caps" } }}"
-    == `Side { each: "Team", has: between(0, 3), role: Role { singular: "cap", plural: "caps" } }`
+  expect "{Side { ..side, role: Role("cap", "caps") }}"
+    == `Side { each: "Team", has: between(0, 3), role: cap/caps }`
 }
 
 test "each mistake is put into words" {

@@ -127,8 +127,8 @@ fn with_roles(plain: Model) -> Model {
   for name, relationship in plain.relationships {
     model.relate(
       name,
-      Side { ..relationship.first, role: Role { singular: "supplier", plural: "suppliers" } },
-      Side { ..relationship.second, role: Role { singular: "customer", plural: "customers" } },
+      Side { ..relationship.first, role: Role("supplier", "suppliers") },
+      Side { ..relationship.second, role: Role("customer", "customers") },
     )
   }
 

@@ -6,7 +6,7 @@ import ../internal/samples { plan_of }
 // A role is written as "parent/parents", and a side has none if it's left out.
 fn side(type_name: Str, has: Bounds, role: Str = "") -> Side {
   (singular, rest) = role.cut('/')
-  Side { each: type_name, has, role: rest.map(plural => Role { singular, plural }) }
+  Side { each: type_name, has, role: rest.map(plural => Role(singular, plural)) }
 }
 
 fn related(name: Str, first: Side, second: Side) -> Model {

@@ -13,7 +13,7 @@ const plurals = ["aides", "staff", "T0", "incoming links", "outgoing links"]
 
 fn random_role(edit rng: random.Rng) -> Role? {
   if rng.below(4) == 0 { return none }
-  Role { singular: singulars[rng.below(singulars.size)], plural: plurals[rng.below(plurals.size)] }
+  Role(singulars[rng.below(singulars.size)], plurals[rng.below(plurals.size)])
 }
 
 fn with_roles(plain: Model, seed: Int) -> Model {
@@ -107,7 +107,7 @@ test "roles change no verdict" {
 
 // What a side calls `count` of its links, if it has a role.
 fn role_words(side: Side, count: Str) -> Text? {
-  side.role.map(role => if count == "1" { role.singular } else { role.plural })
+  side.role.map(role => if count == "1" { role.singular() } else { role.plural() })
 }
 
 // Rewords by hand a clause that was printed with no roles, such as "T0 has at most 2 T1, so …".
