@@ -62,7 +62,8 @@ pub fn Step.across(name: Str, relationship: Relationship, end: End) -> Step {
   }
 }
 
-// Whether the model declares these very limits and roles, and they make each `from` need a `to`.
+// Whether the model declares these very limits, and they make each `from` need a `to`. Roles only
+// change wording, so they play no part.
 pub fn Step.is_declared_in(self, model: Model) -> Bool {
   relationship = model.relationships.get(@relationship) else return false
   near = relationship.side(@end)
@@ -72,8 +73,6 @@ pub fn Step.is_declared_in(self, model: Model) -> Bool {
     and @min == near.has.min()
     and @to == far.each
     and @max == far.has.max()
-    and @from_role == near.role
-    and @to_role == far.role
 }
 
 // Whether each step starts where the one before it ends.

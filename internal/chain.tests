@@ -1,4 +1,4 @@
-import ./model { Role, Side }
+import ./model { Side }
 
 fn step(from: Str, min: Int, to: Str, max: Int) -> Frozen<Step> {
   Frozen.of(Step { relationship: "link", end: :first, from, min, to, max })
@@ -39,8 +39,6 @@ test "a step is only declared if all of it matches the model" {
     Step { ..real, min: 4 },
     Step { ..real, to: "A" },
     Step { ..real, max: 1 },
-    Step { ..real, from_role: Role("part", "parts") },
-    Step { ..real, to_role: Role("part", "parts") },
     Step.across("link", model.relationships["link"], :second),  // This direction is optional.
   )
   expect not forged.is_declared_in(model)

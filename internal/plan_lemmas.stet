@@ -88,8 +88,6 @@ proof fn rival_meets_side(rival: Rival, model: Model, name: Text, end: End) {
     min: near.has.min(),
     to: far.each,
     max: far.has.max(),
-    from_role: near.role,
-    to_role: far.role,
   }
 
   prove if step.min >= 1 { step.is_declared_in(model) }
