@@ -35,7 +35,7 @@
     exactly is always settled.
 18. Roles only change wording. I get the same findings, chains, populations and verdicts with them as
     without.
-19. A model with no roles prints exactly as it does today, that is, as it did before there were roles.
+19. A model with no roles prints exactly as it did before there were roles.
 
 ## Other rules
 - Names are compared exactly, so `Team` and `team` are different types. A relationship may have the
