@@ -66,3 +66,44 @@ README.md or NOTES.md names the first three as gaps. None of the four gives a fa
      `analyze` took 1.4 seconds. With 3,000 types at 365 and 7, a plan took 52 seconds.
    - 100,000 types with 300,000 relationships between random pairs, each between 1 and 2 on one side and
      at most 1 on the other. `analyze` took 230 seconds, against 1.7 for a tenth of the size.
+
+## 2027-01-09, of 64ae347 (a second look)
+
+I found no new bug. The code hasn't changed since the review above, so its two bugs are still open.
+
+### What I tried
+- A separate project that gets the package by `stet add`, before roles (cd027a6) and after. It used
+  sides, steps and errors as keys, a model as a constant, plans in several tasks, `==`, JSON and
+  generated tests. README.md's three examples print as shown, and the caller's `stet release` and
+  `stet prove deps` pass.
+- 4,800 models of 10 to 30 types, built around known sizes with many ties, each with a plan of up to
+  billions of records. Each was declared a second time in another order, with sides swapped. Every plan
+  got a full answer. The findings, chain products, records, shortfalls and most records, read back from
+  the text, all matched a separate calculation in Python.
+- 4,000 plans for 1,000 models with a cycle whose ratios multiply to almost 1, to make the search give
+  up. None panicked or took over 0.03 seconds. 78 weren't settled, but never one that the report's own
+  populations, or a multiple of them, would have met.
+- One contradiction planted in models of 30 to 10,000 types. The cycle that's given needn't be the
+  shortest, but it always named a planted relationship, in at most 4 steps.
+- Fourteen shapes of 10,000 types, such as many schools, grids, neighbours and thousands of relationships
+  between two types, each in three orders. Every plan got a full answer within 2 seconds. Three of the
+  shapes took up to 7 seconds at 100,000 types.
+
+### More on the two open bugs
+- **Bug 1** also shows in a project that uses `stet add`. Plans still go to JSON.
+- **Bug 2** is narrower than it reads. I saw it in a caller inside this folder. A project that uses
+  `stet add` couldn't print or log a `Side` at all before roles (`not-printable`), so nothing that it
+  logged has changed.
+
+### For the owner to decide
+Neither gives a false answer.
+
+1. **Should README.md say that roles can break a caller's patterns?** `Side { each, has } = side`
+   compiled before roles. Now it's refused with `fields-left` until it ends in `..`. Any new field would
+   do that, and the error says what to write.
+2. **Should README.md warn that a plan that works can be large too?** It only warns of long reasons.
+   Take a chain of 10,000 types, each with between 1 and 10 of the next, which has exactly 1 of it. With
+   the first planned between 500 and 1000000, the most records gain a digit at each type, and the verdict
+   prints 50 MB in half a second. A run that checked such plans on 500,000 types was killed, apparently
+   for lack of memory, though `analyze` alone took 1.3 seconds and 0.7 GB. No real model is likely to be
+   that deep.
