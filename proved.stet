@@ -1,5 +1,7 @@
 // What the findings mean for actual data. This file is only here for its proofs.
 
+import bytes
+import json
 import ./cardinality { analyze, check_plan, populations_for }
 import ./internal/ceilings { Most }
 import ./internal/chain {
@@ -540,4 +542,15 @@ pub proof fn reasons_are_exact(model: Model, plan: [Planned], shortfall: Shortfa
   } by {
     if shortfall.follows_from(model, bounds) { shortfall_is_explained(shortfall, model, bounds) }
   }
+}
+
+// A side that's saved in either form loads back equal, with or without a role.
+pub proof fn saved_sides_load_back(side: Side) {
+  claim json.try_decode<Side>(json.encode(side)) == side
+  claim bytes.try_decode<Side>(bytes.encode(side)) == side
+}
+
+pub proof fn saved_relationships_load_back(relationship: Relationship) {
+  claim json.try_decode<Relationship>(json.encode(relationship)) == relationship
+  claim bytes.try_decode<Relationship>(bytes.encode(relationship)) == relationship
 }

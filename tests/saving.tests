@@ -1,7 +1,7 @@
 // Saves and loads declarations inside a caller's own records.
 
 import bytes { Bytes }
-import cardinality { Model, Relationship, Role, Side }
+import cardinality { Bounds, End, Limit, Model, Planned, Relationship, Role, Side }
 import codec
 import json { Json }
 
@@ -52,4 +52,43 @@ test "a loaded side is checked when it's declared" {
   var model = Model(["Team", "Person"])
   expect model.relate("membership", loaded.first, loaded.second) fails :empty_role(loaded.first)
   expect model.relationships.is_empty()
+}
+
+// Each of the package's types that a caller can save. One that stops being savable won't compile.
+data Everything is Json, Bytes {
+  relationships: Map<Text, Relationship>,
+  sides: List<Side>,
+  roles: List<Role>,
+  bounds: List<Bounds>,
+  ends: List<End>,
+  limits: List<Limit>,
+  plan: List<Planned>,
+}
+
+test "whatever a caller can save loads back equal, whether or not it's valid" (saved: Everything) {
+  expect json.decode<Everything>(json.encode(saved)) == saved
+  expect bytes.try_decode<Everything>(bytes.encode(saved)) == saved
+}
+
+data Sides is Json, Bytes { my_sides: List<Side> }
+
+// The package wrote both of these before it had roles.
+test "sides with every form of bounds are still read as they were written" {
+  text = `{"my_sides":[{"each":"A","has":{"exactly":1}},{"each":"B","has":{"at_least":300}},`
+    + `{"each":"C","has":{"at_most":4}},{"each":"D","has":{"between":[2,5]}},`
+    + `{"each":"É","has":"any_number"}]}`
+
+  written = "817256a50252b55ce24141c1a532014142c10ccb192c014143c19939044144c281a3020542c389c00e4d"
+  saved = Sides {
+    my_sides: [
+      Side { each: "A", has: :exactly(1) },
+      Side { each: "B", has: :at_least(300) },
+      Side { each: "C", has: :at_most(4) },
+      Side { each: "D", has: :between(2, 5) },
+      Side { each: "É", has: :any_number },
+    ],
+  }
+
+  expect json.encode(saved) == text and json.decode<Sides>(text) == saved
+  expect codec.from_hex(written) is some(raw) and bytes.try_decode<Sides>(raw) == saved
 }
