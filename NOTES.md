@@ -36,6 +36,8 @@
 18. Roles only change wording. I get the same findings, chains, populations and verdicts with them as
     without.
 19. A model with no roles prints exactly as it did before there were roles.
+20. Sides and relationships that I save load back equal, with or without roles, and so do those that I
+    saved before there were roles.
 
 ## Other rules
 - Names are compared exactly, so `Team` and `team` are different types. A relationship may have the

@@ -1,5 +1,8 @@
 // The record types and counted relationships that a caller declares.
 
+import bytes { Bytes }
+import json { Json }
+
 // How many links one record may have in one relationship.
 pub type Bounds = exactly(Int) | at_least(Int) | at_most(Int) | between(Int, Int) | any_number
 
@@ -34,9 +37,16 @@ pub fn Bounds.is_valid(self) -> Bool {
 // to check, even in models with no roles.
 pub type Role { words: Frozen<Words> }
 
-data Words { singular: Text, plural: Text }
+pub data Words { singular: Text, plural: Text }
 
 pub Role is Equal
+
+// A role is saved as its words. Any will load, since they're checked when their side is declared.
+pub Role is StandIn {
+  fn stand_in(self) -> Words { @words.value }
+
+  fn from_stand_in(take words: Words) -> Role? { Role { words: Frozen.of(words) } }
+}
 
 pub Role is Shown {
   fn text(self) -> Text { "{@singular()}/{@plural()}" }
@@ -62,6 +72,9 @@ pub fn Role.words_for(self, count: Int) -> Str {
 // linked to at least three records of the other side's type.
 pub data Side { each: Text, has: Bounds, role: Role? = none }
 
+// Callers have saved these, so a new field needs a default.
+pub Side is Json, Bytes
+
 // A side prints as any record does, except that a role that wasn't given is left out.
 pub Side is Shown {
   fn text(self) -> Text {
@@ -84,6 +97,8 @@ pub fn End.other(self) -> End {
 }
 
 pub data Relationship { first: Side, second: Side }
+
+pub Relationship is Json, Bytes
 
 pub fn Relationship.side(self, end: End) -> read Side {
   match end {
