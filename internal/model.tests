@@ -97,3 +97,31 @@ test "each mistake is put into words" {
 
   expect "{mistake}" == words
 }
+
+test "a refusal says which side of a self-relationship is at fault" {
+  good = Side { each: "Person", has: :any_number }
+  reversed = Side { ..good, has: :between(3, 2) }
+  wordless = Side { ..good, role: Role("friend", "") }
+  (first, second, words) = each(
+    (
+      reversed,
+      good,
+      "the bounds on each Person's outgoing links are negative or in the wrong order",
+    ),
+    (
+      reversed,
+      reversed,
+      "the bounds on each Person's outgoing links are negative or in the wrong order",
+    ),
+    (
+      good,
+      reversed,
+      "the bounds on each Person's incoming links are negative or in the wrong order",
+    ),
+    (good, wordless, "the role for each Person's incoming links has an empty singular or plural"),
+  )
+
+  var model = Model(["Person"])
+  expect model.relate("knows", first, second) fails ModelError(mistake) and "{mistake}" == words
+  expect model == Model(["Person"])
+}
