@@ -125,3 +125,41 @@ test "a refusal says which side of a self-relationship is at fault" {
   expect model.relate("knows", first, second) fails ModelError(mistake) and "{mistake}" == words
   expect model == Model(["Person"])
 }
+
+type Kind = a | b
+
+data Draft { kind: Kind, has: Bounds, words: (Text, Text)? }
+
+fn Draft.side(self) -> Side {
+  Side { each: @kind.name, has: @has, role: @words.map(words => Role(words.0, words.1)) }
+}
+
+// What a refusal should say of a side that it calls `place`, if there's anything wrong with it.
+fn Draft.complaint(self, place: Str) -> Text? {
+  if not @has.is_valid() {
+    return "the bounds on {place} are negative or in the wrong order"
+  }
+
+  (singular, plural) = try @words
+  if singular != "" and plural != "" { return none }
+  "the role for {place} has an empty singular or plural"
+}
+
+test "any refusal names the first side at fault, as no other side" (first: Draft, second: Draft) {
+  (outgoing, incoming) = if first.kind == second.kind {
+    ("'s outgoing links", "'s incoming links")
+  } else {
+    ("", "")
+  }
+
+  complaint = first.complaint("each {first.kind.name}{outgoing}")
+    else second.complaint("each {second.kind.name}{incoming}")
+
+  var model = Model(["a", "b"])
+  if complaint is some(words) {
+    expect model.relate("r", first.side(), second.side()) fails ModelError(mistake)
+      and "{mistake}" == words
+  } else {
+    expect model.relate("r", first.side(), second.side()) succeeds
+  }
+}
