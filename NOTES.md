@@ -21,7 +21,7 @@
 9. Asking for populations only fails over a type that I asked for, and for a reason that's true.
 10. In a printed report, each finding stands above the reason that explains it.
 11. From any printed limit I can tell which side of which relationship it is, and it's the side on
-    which I declared it.
+    which I declared it. From a refusal of bounds or a role, I can tell which side is at fault.
 12. Printed populations carry a warning exactly when they aren't known to be the smallest.
 13. If I'm told that a plan works, I can really link up the suggested populations, within every bound
     of my model and my plan.

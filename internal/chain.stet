@@ -130,7 +130,7 @@ pub fn side_count(
 pub fn self_count(count: Int, end: End, role: Role?, other_role: Role?) -> Text {
   words = self_words(count, end, role)
   if role is not none and words == self_words(count, end.other(), other_role) {
-    "{count} {words} ({direction(end)})"
+    "{count} {words} ({end.direction()})"
   } else {
     "{count} {words}"
   }
@@ -146,15 +146,8 @@ pub proof fn sides_never_read_alike(count: Int, first: Role?, second: Role?) {
 }
 
 fn self_words(count: Int, end: End, role: Role?) -> Text {
-  given = role else return "{direction(end)} {link_or_links(count)}"
+  given = role else return "{end.direction()} {link_or_links(count)}"
   given.words_for(count)
-}
-
-fn direction(end: End) -> Str {
-  match end {
-    :first => "outgoing"
-    :second => "incoming"
-  }
 }
 
 // `with_noun` would put commas in the number.

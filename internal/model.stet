@@ -96,6 +96,14 @@ pub fn End.other(self) -> End {
   }
 }
 
+// What this side's links are called, where both sides are the same type.
+internal fn End.direction(self) -> Str {
+  match self {
+    :first => "outgoing"
+    :second => "incoming"
+  }
+}
+
 pub data Relationship { first: Side, second: Side }
 
 pub Relationship is Json, Bytes
@@ -107,12 +115,13 @@ pub fn Relationship.side(self, end: End) -> read Side {
   }
 }
 
+// A side that's at fault comes with its end just when both sides are the same type.
 pub type ModelError =
   | duplicate_type(Text)
   | duplicate_relationship(Text)
   | unknown_type(Text)
-  | invalid_bounds(Side)
-  | empty_role(Side)
+  | invalid_bounds(Side, End?)
+  | empty_role(Side, End?)
 
 ModelError is Shown {
   fn text(self) -> Text {
@@ -120,10 +129,17 @@ ModelError is Shown {
       :duplicate_type(name) => "the record type {name} is declared twice"
       :duplicate_relationship(name) => "the relationship {name} is declared twice"
       :unknown_type(name) => "the record type {name} isn't declared"
-      :invalid_bounds(side) => "the bounds on each {side.each} are negative or in the wrong order"
-      :empty_role(side) => "the role for each {side.each} has an empty singular or plural"
+      :invalid_bounds(side, end) =>
+        "the bounds on {side_name(side, end)} are negative or in the wrong order"
+      :empty_role(side, end) =>
+        "the role for {side_name(side, end)} has an empty singular or plural"
     }
   }
+}
+
+fn side_name(side: Side, end: End?) -> Text {
+  given = end else return "each {side.each}"
+  "each {side.each}'s {given.direction()} links"
 }
 
 // Record types and relationships, both in the order that they were declared.
@@ -171,6 +187,14 @@ pub fn Model.relate(edit self, name: Str, first: Side, second: Side) fails Model
   claim if succeeds { @relationships.get(name) == Relationship { first, second } }
   claim if fails { identical(self, old self) }
 
+  // A refusal gives the first side that's at fault, and which end that is if its type can't say.
+  claim if fails ModelError(mistake)
+      and mistake is :invalid_bounds(side, end) | :empty_role(side, end) {
+    at_fault: End = if is_valid_side(@types, first) { :second } else { :first }
+    side == Relationship { first, second }.side(at_fault)
+      and if first.each == second.each { end == at_fault } else { end is none }
+  }
+
   // Nothing that was declared earlier is changed, moved or lost.
   claim identical(@types, old @types)
   claim every other: Text {
@@ -182,13 +206,14 @@ pub fn Model.relate(edit self, name: Str, first: Side, second: Side) fails Model
   }
 
   if @relationships.has(name) { fail :duplicate_relationship(name) }
-  @check_side(first)
-  @check_side(second)
+  is_one_type = first.each == second.each
+  @check_side(first, if is_one_type { some(End.first) } else { none })
+  @check_side(second, if is_one_type { some(End.second) } else { none })
   @relationships[name] = Relationship { first, second }
 }
 
-fn Model.check_side(self, side: Side) fails ModelError {
+fn Model.check_side(self, side: Side, end: End?) fails ModelError {
   if not @types.has(side.each) { fail :unknown_type(side.each) }
-  if not side.has.is_valid() { fail :invalid_bounds(side) }
-  if side.role is some(role) and not role.is_valid() { fail :empty_role(side) }
+  if not side.has.is_valid() { fail :invalid_bounds(side, end) }
+  if side.role is some(role) and not role.is_valid() { fail :empty_role(side, end) }
 }

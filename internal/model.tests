@@ -43,7 +43,7 @@ test "bounds that are negative or in the wrong order are refused" {
   has: Bounds = each(:exactly(-1), :at_least(-1), :at_most(-1), :between(-1, 1), :between(3, 2))
   bad = Side { each: "Team", has }
   good = Side { each: "Team", has: :exactly(0) }
-  expect model.relate("rivalry", good, bad) fails :invalid_bounds(bad)
+  expect model.relate("rivalry", good, bad) fails :invalid_bounds(bad, :second)
 }
 
 test "a role can be read back from the side that it was given to, in the very same words" {
@@ -68,8 +68,8 @@ test "a role with an empty word is refused on either side, and can then be decla
   person = Side { each: "Person", has: :at_most(5) }
   (singular, plural) = each(("referee", ""), ("", "referees"), ("", ""))
   bad = Side { ..paper, role: Role(singular, plural) }
-  expect model.relate("reviews", bad, person) fails :empty_role(bad)
-  expect model.relate("reviews", person, bad) fails :empty_role(bad)
+  expect model.relate("reviews", bad, person) fails :empty_role(bad, none)
+  expect model.relate("reviews", person, bad) fails :empty_role(bad, none)
   expect model.relationships.is_empty()
 
   model.relate("reviews", paper, person)
@@ -91,8 +91,8 @@ test "each mistake is put into words" {
     (:duplicate_type("Team"), "the record type Team is declared twice"),
     (:duplicate_relationship("rivalry"), "the relationship rivalry is declared twice"),
     (:unknown_type("team"), "the record type team isn't declared"),
-    (:invalid_bounds(side), "the bounds on each Team are negative or in the wrong order"),
-    (:empty_role(side), "the role for each Team has an empty singular or plural"),
+    (:invalid_bounds(side, none), "the bounds on each Team are negative or in the wrong order"),
+    (:empty_role(side, none), "the role for each Team has an empty singular or plural"),
   )
 
   expect "{mistake}" == words
@@ -145,7 +145,7 @@ fn Draft.complaint(self, place: Str) -> Text? {
   "the role for {place} has an empty singular or plural"
 }
 
-test "any refusal names the first side at fault, as no other side" (first: Draft, second: Draft) {
+test "any refusal tells the first side at fault from the other" (first: Draft, second: Draft) {
   (outgoing, incoming) = if first.kind == second.kind {
     ("'s outgoing links", "'s incoming links")
   } else {

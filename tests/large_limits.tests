@@ -13,7 +13,7 @@ test "any limits at all get an answer" (rows: List<(Kind, Bounds, Kind, Bounds)>
     if first_has.is_valid() and second_has.is_valid() {
       model.relate("r{at}", sides.0, sides.1)
     } else {
-      expect model.relate("r{at}", sides.0, sides.1) fails :invalid_bounds(_)
+      expect model.relate("r{at}", sides.0, sides.1) fails :invalid_bounds(_, _)
     }
   }
 

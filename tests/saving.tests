@@ -50,7 +50,9 @@ test "a loaded side is checked when it's declared" {
   edited = json.encode(membership(Role("member", "members"))).replace(`"members"`, `""`)
   loaded = json.decode<Saved>(edited).relationships["membership"]
   var model = Model(["Team", "Person"])
-  expect model.relate("membership", loaded.first, loaded.second) fails :empty_role(loaded.first)
+  expect model.relate("membership", loaded.first, loaded.second) fails :empty_role(
+    loaded.first, none,
+  )
   expect model.relationships.is_empty()
 }
 
