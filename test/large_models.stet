@@ -42,6 +42,16 @@ fn broken_tangle(count: Int) -> Model {
   model
 }
 
+// Nearly every relationship is on a tight cycle, and each type is a few steps from all the others.
+fn knit(count: Int) -> Model {
+  var model = numbered_types(count), rng = random.new(4)
+  for _ in 0..3 * count {
+    link(edit model, rng.below(count), :between(1, 2), rng.below(count), :at_most(1))
+  }
+
+  model
+}
+
 // Each spoke is on a tight cycle with the hub.
 fn star(count: Int) -> Model {
   var model = numbered_types(count)
@@ -160,6 +170,20 @@ fn measure(shape: Str, model: Model, empty: Int, unreachable: Int?, may_fall_bac
   }
 }
 
+// The owner gave this shape a limit of its own, for 40,000 types.
+fn measure_knit() {
+  model = knit(40_000)
+  start = Clock.monotonic()
+  report = analyze(model)
+  elapsed = Clock.monotonic() - start
+  Console.print("knit: {elapsed}, {report.unreachable_limits.size} unreachable")
+  if not report.is_satisfiable() or report.unreachable_limits.size != 212_022 {
+    fail WrongAnswer { shape: "knit" }
+  }
+
+  if elapsed > 10s { fail TooSlow { shape: "knit" } }
+}
+
 // Asking for every type of a satisfiable model gives the populations that its report does.
 fn measure_request(shape: Str, model: Model) {
   start = Clock.monotonic()
@@ -243,6 +267,7 @@ fn main() -> u8 {
   measure("dominoes", dominoes(deep), deep, 0)
   measure("star with roles", with_roles(star(broad)), 0, broad - 1)
   measure("tight ring with roles", with_roles(ring(deep, 2)), 0, 2 * deep)
+  measure_knit()
   measure_request("loose tangle", tangle(broad, 1))
 
   measure_plans("loose tangle", tangle(broad, 1))
