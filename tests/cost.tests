@@ -47,3 +47,22 @@ test "a model that's ten times as wide takes at most twenty times the work" {
   wide = work_of(wide_model(core, hub_count, spoke_has, 1000))
   expect wide <= 20 * narrow
 }
+
+// Each type is a few steps from all the others, and most relationships are on a tight cycle.
+fn knit_model(links_per_type: Int, is_one_to_one: Bool, count: Int) -> Model {
+  var model = numbered_types(count), rng = random.new(links_per_type)
+  hidden = List.filled_by(count, _ => if is_one_to_one { 1 } else { 1 + rng.below(4) })
+  for _ in 0..links_per_type * count {
+    (a, b) = (rng.below(count), rng.below(count))
+    link(edit model, a, :between(hidden[b], hidden[b] + 1), b, :at_most(hidden[a]))
+  }
+
+  model
+}
+
+test "a tightly knit model that's doubled three times takes under three times the work for each" {
+  (links_per_type, is_one_to_one) = (each(2, 3, 6), each(true, false))
+  small = work_of(knit_model(links_per_type, is_one_to_one, 500))
+  large = work_of(knit_model(links_per_type, is_one_to_one, 4000))
+  expect large < 3 * 3 * 3 * small
+}
