@@ -1,11 +1,11 @@
 // The minimums and maximums that no record can ever have, and why.
 
-import graph { Components, Graph }
 import ./balance { Balance }
 import ./chain { Chain, explained, link_or_links, self_count, side_count }
 import ./empty_types { EmptyType }
 import ./model { End, Model, Role, Side }
 import ./network { Network, number_of }
+import ./routes { Routes }
 
 pub type Limit = minimum | maximum
 
@@ -141,7 +141,7 @@ pub fn find_unreachable_limits(
 
 // The cycles whose ratios multiply to exactly 1.
 type TightCycles {
-  tight: Graph,
+  routes: Routes,
   // The tight arcs that lie on a cycle of them, by relationship and end, and by the types they
   // join.
   arc_across: Map<(Text, End), Size>,
@@ -155,14 +155,17 @@ fn TightCycles.of(network: Network, balance: Balance, why_empty: [EmptyType?]) -
   tight = network.graph_where(arc => why_empty[arc.from] is none and balance.is_tight(arc))
   labels = tight.strongly_connected_components().labels
   var arc_across = Map<(Text, End), Size>(), arc_between = Map<(Int, Int), Size>()
+  var edges = List<(Int, Int)>()
   for number, arc in network.arcs {
     if labels[arc.from] == labels[arc.to] and balance.is_tight(arc) {
       arc_across[(arc.step.relationship, arc.step.end)] = number
       arc_between[(arc.from, arc.to)] = number
+      edges.push((arc.from, arc.to))
     }
   }
 
-  TightCycles { tight, arc_across, arc_between, known: List.filled(network.arcs.size, none) }
+  routes = Routes(network.type_count, edges)
+  TightCycles { routes, arc_across, arc_between, known: List.filled(network.arcs.size, none) }
 }
 
 // Returns a tight cycle that crosses a relationship from the given end, if there is one.
@@ -171,13 +174,8 @@ fn TightCycles.through(edit self, network: Network, relationship: Str, end: End)
   if @known[first] is some(cycle) { return cycle }
 
   arc = network.arcs[first]
-  var numbers: List<Size> = [first]
-  if arc.to != arc.from {
-    way_back = @tight.shortest_path(arc.to, node => node == arc.from)
-      else panic("the arc's ends are in one component")
-    for at in 1..way_back.size { numbers.push(@arc_between[(way_back[at - 1], way_back[at])]) }
-  }
-
+  way_back = @routes.shortest(arc.to, arc.from) else panic("the arc's ends are in one component")
+  numbers = [first] + way_back.map(edge => @arc_between[edge])
   cycle = network.chain(numbers)
   for number in numbers {
     if @known[number] is none { @known[number] = cycle }
