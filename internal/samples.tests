@@ -50,6 +50,23 @@ pub fn school() -> Model {
   ])
 }
 
+// Each person is in one group of each kind, so it takes a multiple of 161700 people.
+pub fn outing(more: [(Str, Str, Bounds, Str, Bounds)] = []) -> Model {
+  var model = Model(["Person", "Team", "Table", "Class", "Bus"] + more.map(row => Text(row.1)))
+  groups: List<(Str, Str, Bounds, Str, Bounds)> = [
+    ("plays", "Team", :exactly(11), "Person", :exactly(1)),
+    ("dines", "Table", :exactly(12), "Person", :exactly(1)),
+    ("attends", "Class", :exactly(25), "Person", :exactly(1)),
+    ("rides", "Bus", :exactly(49), "Person", :exactly(1)),
+  ]
+
+  for (name, first, first_has, second, second_has) in groups + more {
+    model.relate(name, Side { each: first, has: first_has }, Side { each: second, has: second_has })
+  }
+
+  model
+}
+
 pub fn plan_of(rows: [(Str, Bounds)]) -> List<Planned> {
   rows.map(((name, records)) => Planned { name, records })
 }

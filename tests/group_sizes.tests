@@ -1,0 +1,100 @@
+// Models with relationships that are exact on both sides, which get full answers and short reasons.
+
+import ../cardinality { Bounds, Model, Planned, Side, analyze, check_plan, populations_for }
+import ../internal/samples { outing, plan_of }
+
+fn printed(model: Model, rows: [(Str, Bounds)]) -> Text { "{check_plan(model, plan_of(rows))}" }
+
+// Each shortfall's headline, from a full answer in which no reason is longer than `max_lines`.
+fn headlines(model: Model, plan: [Planned], max_lines: Int) -> List<Text> {
+  verdict = check_plan(model, plan)
+  :cannot_be_met(:too_low(low)) = verdict else panic("a maximum is too low, but: {verdict}")
+  expect not "{verdict}".contains("More may be needed")
+  low.shortfalls.map(shortfall => {
+    text = "{shortfall}"
+    expect text.lines().size - 1 <= max_lines
+    Text(text.lines()[0])
+  })
+}
+
+test "a few exact group sizes get the smallest populations, with no warning" {
+  expect "{analyze(outing())}" == """
+    These populations work.
+      Records: Person 161700, Team 14700, Table 13475, Class 6468, Bus 3300
+      Links: plays 161700, dines 161700, attends 161700, rides 161700
+    """
+
+  expect populations_for(outing(), ["Bus"]) == analyze(outing()).populations
+}
+
+test "a plan that falls between their multiples is told the next one" {
+  (records, needed, most): (Bounds, Int, Int) = each(
+    (:between(1, 100_000), 161_700, 100_000),
+    (:exactly(500), 161_700, 500),
+    (:between(161_701, 323_399), 323_400, 323_399),
+  )
+
+  expect headlines(outing(), plan_of([("Person", records)]), 20)
+    == ["It takes at least {needed} Person, but the plan has at most {most}."]
+}
+
+test "a plan with room for two multiples gets the first, and the second as its most" {
+  expect printed(outing(), [("Person", :between(1, 400_000))]) == """
+    The plan works.
+      Records: Person 161700, Team 14700, Table 13475, Class 6468, Bus 3300
+      Links: plays 161700, dines 161700, attends 161700, rides 161700
+      Most records: Person 323400, Team 29400, Table 26950, Class 12936, Bus 6600
+    """
+}
+
+test "groups of groups and loose relationships get full answers too" {
+  model = outing([
+    ("competes", "League", :exactly(8), "Team", :exactly(1)),
+    ("parks", "Depot", :between(1, 40), "Bus", :exactly(1)),
+  ])
+
+  expect printed(model, [("Person", :between(1, 1_000_000))]) == """
+    The plan works.
+      Records: Person 323400, Team 29400, Table 26950, Class 12936, Bus 6600, League 3675, Depot 165
+      Links: plays 323400, dines 323400, attends 323400, rides 323400, competes 29400, parks 6600
+      Most records: Person 970200, Team 88200, Table 80850, Class 38808, Bus 19800, League 11025, Depot 19800
+    """
+
+  expect headlines(model, plan_of([("Person", :at_least(500)), ("Depot", :at_most(100))]), 20)
+    == ["It takes at least 165 Depot, but the plan has at most 100."]
+}
+
+// Each person is in one of each of 99 groups, whose sizes go round from 2 to 12.
+fn many_groups() -> Model {
+  var model = Model(List.filled_by(100, at => if at == 0 { "Person" } else { "G{at}" }))
+  for at in 1..100 {
+    model.relate(
+      "in{at}",
+      Side { each: "G{at}", has: :exactly(2 + (at - 1) % 11) },
+      Side { each: "Person", has: :exactly(1) },
+    )
+  }
+
+  model
+}
+
+test "99 kinds of group all get their most records" {
+  text = printed(many_groups(), [("Person", :between(1, 1_000_000))])
+  expect text.starts_with("The plan works.\n  Records: Person 27720, ")
+  expect text.contains("\n  Most records: Person 997920, G1 498960, ")
+  expect text.contains(", G11 83160, ")
+  expect not text.contains("not known") and not text.contains("cut short")
+}
+
+test "99 kinds of group all get short reasons" {
+  model = many_groups()
+  plan = model.types.map(name => {
+    Planned { name, records: if name == "Person" { :exactly(500) } else { :at_most(100) } }
+  })
+
+  found = headlines(model, plan, 30)
+  expect found.size == 100
+  expect found[0] == "It takes at least 27720 Person, but the plan has at most 500."
+  expect found[1] == "It takes at least 13860 G1, but the plan has at most 100."
+  expect found[11] == "It takes at least 2310 G11, but the plan has at most 100."
+}
