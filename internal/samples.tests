@@ -113,6 +113,39 @@ pub fn everyday_model(seed: Int) -> Model {
   model
 }
 
+// A satisfiable model in which most types are in an exact ratio to an earlier one, in anything from
+// a star to a chain. Its other relationships leave at least a quarter to spare, and close cycles.
+pub fn grouped_model(seed: Int, max_types: Int) -> Model {
+  var rng = random.new(seed)
+  type_count = 2 + rng.below(max_types - 1)
+  (reach, exact_share) = (1 + rng.below(type_count), 5 + rng.below(6))
+  var model = numbered_types(type_count), hidden: List<F64> = [1.0]
+  for child in 1..type_count {
+    parent = if seed % 2 == 0 { rng.below(min(reach, child)) } else { child - 1 - rng.below(min(reach, child)) }
+    (size, other) = (2 + rng.below(60), if rng.below(4) == 0 { 1 + rng.below(12) } else { 1 })
+    (own, parents) = if rng.below(3) == 0 { (other, size) } else { (size, other) }
+    hidden.push(hidden[parent] * F64(parents) / F64(own))
+    if rng.below(10) < exact_share {
+      link(edit model, child, :exactly(own), parent, :exactly(parents))
+    } else {
+      link_loosely(edit model, hidden, child, parent, edit rng)
+    }
+  }
+
+  for _ in 0..rng.below(type_count) {
+    link_loosely(edit model, hidden, rng.below(type_count), rng.below(type_count), edit rng)
+  }
+
+  model
+}
+
+fn link_loosely(edit model: Model, hidden: [F64], a: Int, b: Int, edit rng: random.Rng) {
+  (few, many) = if hidden[a] <= hidden[b] { (a, b) } else { (b, a) }
+  size = (hidden[many] / hidden[few]).to_int(0, 1_000_000) else return
+  least = if rng.below(2) == 0 { 1 } else { max(size * 3 / 4, 1) }
+  link(edit model, few, :between(least, size * 5 / 4 + 1), many, :exactly(1))
+}
+
 // A few of the model's types in any order, with bounds of every form.
 pub fn random_plan(model: Model, seed: Int) -> List<Planned> {
   var rng = random.new(seed), names = model.types.keys()

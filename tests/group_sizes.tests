@@ -1,7 +1,8 @@
 // Models with relationships that are exact on both sides, which get full answers and short reasons.
 
+import random
 import ../cardinality { Bounds, Model, Planned, Side, analyze, check_plan, populations_for }
-import ../internal/samples { outing, plan_of }
+import ../internal/samples { grouped_model, outing, plan_of }
 
 fn printed(model: Model, rows: [(Str, Bounds)]) -> Text { "{check_plan(model, plan_of(rows))}" }
 
@@ -97,4 +98,42 @@ test "99 kinds of group all get short reasons" {
   expect found[0] == "It takes at least 27720 Person, but the plan has at most 500."
   expect found[1] == "It takes at least 13860 G1, but the plan has at most 100."
   expect found[11] == "It takes at least 2310 G11, but the plan has at most 100."
+}
+
+// An answer that's given in full is proved to be right, so these only have to show that it's full.
+
+test "no model of exact and ordinary loose relationships cuts its sizing short" {
+  for seed in 0..150 {
+    model = grouped_model(seed, if seed < 100 { 12 } else { 100 })
+    report = analyze(model)
+    expect report.is_satisfiable() and report.populations.are_smallest
+    expect populations_for(model, [model.types.key_at(seed % model.types.size)]).are_smallest
+  }
+}
+
+// A few types, with bounds of any size that an Int can hold.
+fn wide_plan(model: Model, seed: Int) -> List<Planned> {
+  var rng = random.new(seed), names = model.types.keys()
+  rng.shuffle(edit names)
+  names.first_items(1 + rng.below(3)).map(name => {
+    least = rng.below(Int(10).pow(rng.below(10)))
+    Planned { name, records: :between(least, least + rng.below(Int(10).pow(rng.below(19)))) }
+  })
+}
+
+test "every plan for such a model gets a full answer, with at most a few lines for each type" {
+  var worked = 0, too_low = 0
+  for seed in 0..300 {
+    model = grouped_model(seed, if seed < 200 { 12 } else { 100 })
+    plan = wide_plan(model, seed)
+    if check_plan(model, plan) is :works(found) {
+      expect found.populations.are_smallest
+      expect found.most_records.all((_, most) => most is not :not_known)
+      worked += 1
+    } else {
+      too_low += Int(headlines(model, plan, 20 + 2 * model.types.size).size > 0)
+    }
+  }
+
+  expect worked >= 50 and too_low >= 50
 }
