@@ -30,13 +30,13 @@ test "a type that can't have enough partners has no records, and nor do those th
 test "a search that's cut short leaves its own types unknown, and those that need them" {
   model = model_of([
     ("needed", "Z", :at_least(1), "A", :any_number),
-    ("ab", "A", :exactly(1_000_003), "B", :exactly(1_000_033)),
-    ("bc", "B", :exactly(1_000_037), "C", :exactly(1_000_039)),
-    ("needs", "C", :at_least(1), "D", :any_number),
+    ("ab", "A", :at_least(1_000_001), "B", :at_most(1_000_000)),
+    ("ba", "B", :at_least(999_999), "A", :at_most(1_000_000)),
+    ("needs", "B", :at_least(1), "D", :any_number),
   ])
 
-  expect most_of(model, [("A", :at_most(500_000_000_000)), ("D", :at_most(7))])
-    == "not known, not known, not known, not known, 7"
+  expect most_of(model, [("A", :at_most(2_500_000)), ("D", :at_most(7))])
+    == "not known, not known, not known, 7"
 }
 
 test "the check rejects numbers that break the plan or the model, or that nothing can grow to" {

@@ -121,7 +121,12 @@ pub fn grouped_model(seed: Int, max_types: Int) -> Model {
   (reach, exact_share) = (1 + rng.below(type_count), 5 + rng.below(6))
   var model = numbered_types(type_count), hidden: List<F64> = [1.0]
   for child in 1..type_count {
-    parent = if seed % 2 == 0 { rng.below(min(reach, child)) } else { child - 1 - rng.below(min(reach, child)) }
+    parent = if seed % 2 == 0 {
+      rng.below(min(reach, child))
+    } else {
+      child - 1 - rng.below(min(reach, child))
+    }
+
     (size, other) = (2 + rng.below(60), if rng.below(4) == 0 { 1 + rng.below(12) } else { 1 })
     (own, parents) = if rng.below(3) == 0 { (other, size) } else { (size, other) }
     hidden.push(hidden[parent] * F64(parents) / F64(own))

@@ -63,12 +63,12 @@ fn star(count: Int) -> Model {
   model
 }
 
-// The hub is at exact ratios to two types, which are slow to size, and loosely tied to all the
-// rest.
+// The hub is on a nearly tight cycle, which is slow to size, and loosely tied to all the rest.
 fn restless_hub(count: Int) -> Model {
   var model = numbered_types(count)
-  link(edit model, 0, :exactly(997), 1, :exactly(991))
-  link(edit model, 0, :exactly(983), 2, :exactly(977))
+  link(edit model, 0, :at_least(1_000_001), 1, :at_most(1_000_000))
+  link(edit model, 1, :at_least(999_999), 0, :at_most(1_000_000))
+  link(edit model, 2, :at_least(2_000_001), 0, :any_number)
   for spoke in 3..count {
     link(edit model, 0, :between(1, 5), spoke, :between(1, 1_000_000))
   }
@@ -284,7 +284,8 @@ fn main() -> u8 {
   measure_plan("dominoes, one type planned", dominoes(deep), some_records, :empty)
 
   hub = restless_hub(broad)
-  measure_plan("restless hub, one type planned", hub, some_records, :works_in_part)
+  in_a_gap = [Planned { name: "T1", records: :between(1, 2_500_000) }]
+  measure_plan("restless hub, one type planned", hub, in_a_gap, :works_in_part)
   measure_plan("restless hub, all exact", hub, plan_each(hub, _ => :exactly(1)), :too_low_in_part)
   0
 }

@@ -4,21 +4,22 @@ import random
 import ../cardinality { Bounds, Model, PlanError, Planned, Side, check_plan }
 import ../internal/samples { link, model_of, numbered_types, plan_of, school }
 
-// Its populations only come in multiples of about 10^12, which takes a million steps to find out.
-fn exact_ratios() -> Model {
+const n = 1_000_000
+
+// The cycle's ratios multiply to almost 1. It only works with between k × (n - 1) and k × n records
+// of A, for some k, and a search crosses the gaps between those one record at a time.
+fn nearly_tight() -> Model {
   model_of([
-    ("ab", "A", :exactly(1_000_003), "B", :exactly(1_000_033)),
-    ("bc", "B", :exactly(1_000_037), "C", :exactly(1_000_039)),
-    ("cd", "C", :exactly(1), "D", :at_most(1_000_000)),
+    ("ab", "A", :at_least(n + 1), "B", :at_most(n)),
+    ("ba", "B", :at_least(n - 1), "A", :at_most(n)),
+    ("bd", "B", :exactly(1), "D", :at_most(n / 2)),
   ])
 }
-
-const stride = 1_000_033 * 1_000_039
 
 fn printed(model: Model, rows: [(Str, Bounds)]) -> Text { "{check_plan(model, plan_of(rows))}" }
 
 test "a search that's cut short after passing a maximum gives what it found, and says so" {
-  verdict = check_plan(exact_ratios(), plan_of([("A", :between(1, 1_001_000))]))
+  verdict = check_plan(nearly_tight(), plan_of([("A", :between(2 * n + 1, 2 * n + 1000))]))
   :cannot_be_met(:too_low(low)) = verdict else panic("the maximum is soon passed")
   expect low.is_cut_short and low.shortfalls.size == 1
   expect "{verdict}"
@@ -27,33 +28,33 @@ test "a search that's cut short after passing a maximum gives what it found, and
 }
 
 test "a search that's cut short with no reason and nothing that fits isn't settled" {
-  expect printed(exact_ratios(), [("A", :between(1, stride - 1))])
+  expect printed(nearly_tight(), [("A", :between(2 * n + 1, 5 * n / 2))])
     == "The plan isn't settled: the search was cut short."
 }
 
 test "populations that may not be the smallest are warned of, right after their links" {
-  lines = printed(exact_ratios(), [("A", :between(1, stride))]).lines().map(line => Text(line))
+  lines =
+    printed(nearly_tight(), [("A", :between(2 * n + 1, 3 * n))]).lines().map(line => Text(line))
   expect lines[0] == "The plan works."
-  expect lines[1].starts_with("  Records: A {stride}, ")
+  expect lines[1].starts_with("  Records: A 3000000, ")
   expect lines[2].starts_with("  Links: ")
   expect lines[3..] == [
     "  Much smaller populations may also work: the search for the smallest was cut short.",
-    "  Most records: A {stride}, B 1000042000117, C 1000040000111, D no limit",
+    "  Most records: A 3000000, B 3000003, D no limit",
   ]
 }
 
 test "most records that weren't found aren't guessed, and the others are still given" {
-  expect printed(exact_ratios(), [("A", :between(1, stride * 3 / 2))])
-    .ends_with("\n  Most records: A not known, B not known, C not known, D no limit")
+  expect printed(nearly_tight(), [("A", :between(1, 5 * n / 2))])
+    .ends_with("\n  Most records: A not known, B not known, D no limit")
 }
 
 test "a type's most records are known if a maximum rules it out, however hard its ratios are" {
-  expect printed(exact_ratios(), [("A", :at_most(stride / 2)), ("D", :exactly(1))])
-    .ends_with("\n  Most records: A 0, B 0, C 0, D 1")
+  expect printed(nearly_tight(), [("A", :at_most(5 * n / 2)), ("D", :exactly(1))])
+    .ends_with("\n  Most records: A 0, B 0, D 1")
 }
 
 test "populations that overshoot the plan are brought back within it" {
-  n = 1_000_000
   model = model_of([
     ("ab", "A", :at_least(n + 1), "B", :at_most(n)),
     ("ba", "B", :at_least(n - 1), "A", :at_most(n)),
@@ -68,13 +69,13 @@ test "populations that overshoot the plan are brought back within it" {
 
 test "a restless pair doesn't keep the search from a shortfall elsewhere in its group" {
   model = model_of([
-    ("ab", "A", :exactly(1_000_003), "B", :exactly(1_000_033)),
-    ("bc", "B", :exactly(1_000_037), "C", :exactly(1_000_039)),
-    ("cd", "C", :between(1, 9), "D", :between(1, 9)),
+    ("ab", "A", :at_least(n + 1), "B", :at_most(n)),
+    ("ba", "B", :at_least(n - 1), "A", :at_most(n)),
+    ("bd", "B", :between(1, 9), "D", :between(1, 9)),
     ("de", "D", :between(1, 9), "E", :between(1, 9)),
   ])
 
-  expect printed(model, [("A", :at_least(1)), ("E", :at_most(1000))])
+  expect printed(model, [("A", :at_least(2 * n + 1)), ("E", :at_most(1000))])
     .contains(" E, but the plan has at most 1000.")
 }
 

@@ -81,10 +81,10 @@ test "so do 200 types that hand a demand from one to the next, in either order" 
 test "one group that falls back spoils the claim to be smallest, whatever comes before or after" {
   model = model_of([
     ("before", "Y", :exactly(1), "Z", :exactly(1)),
-    ("needed", "Z", :at_least(1), "A", :any_number),
-    ("ab", "A", :exactly(1_000_003), "B", :exactly(1_000_033)),
-    ("bc", "B", :exactly(1_000_037), "C", :exactly(1_000_039)),
-    ("needs", "C", :exactly(1), "D", :at_most(1)),
+    ("needed", "Z", :at_least(2_000_001), "A", :any_number),
+    ("ab", "A", :at_least(1_000_001), "B", :at_most(1_000_000)),
+    ("ba", "B", :at_least(999_999), "A", :at_most(1_000_000)),
+    ("needs", "B", :exactly(1), "D", :at_most(1)),
     ("after", "D", :exactly(1), "E", :exactly(1)),
   ])
 

@@ -291,11 +291,12 @@ fn expect_warning_unless_smallest(text: Str, populations: Populations, indent: S
 test "printed populations carry the warning just when they aren't known to be the smallest" {
   var printed = Map<Bool, Int>()
   for seed in 0..100 {
-    // These exact ratios are slow to size, so they cut the search short unless they're empty.
+    // This cycle is slow to size, so it cuts the search short unless it's empty.
     var model = random_model(seed, 8)
     if seed % 2 == 0 and model.types.size >= 3 {
-      link(edit model, 0, :exactly(1_000_003), 1, :exactly(1_000_033))
-      link(edit model, 1, :exactly(1_000_037), 2, :exactly(1_000_039))
+      link(edit model, 0, :at_least(1_000_001), 1, :at_most(1_000_000))
+      link(edit model, 1, :at_least(999_999), 0, :at_most(1_000_000))
+      link(edit model, 2, :at_least(2_000_001), 0, :any_number)
     }
 
     report = analyze(model)
