@@ -202,7 +202,7 @@ test "populations can outgrow an Int" {
   expect "{analyze(model).populations.records["C"]}" == "1" + "0".repeat(24)
 }
 
-test "exact ratios that would take too long to settle get a multiple of their proportions" {
+test "huge exact ratios go straight to the smallest multiple of their proportions" {
   model = model_of([
     ("ab", "A", :exactly(1_000_003), "B", :exactly(1_000_033)),
     ("bc", "B", :exactly(1_000_037), "C", :exactly(1_000_039)),
@@ -211,7 +211,7 @@ test "exact ratios that would take too long to settle get a multiple of their pr
   ])
 
   suggested = analyze(model).populations
-  expect not suggested.are_smallest
+  expect suggested.are_smallest
   expect "{suggested.records["A"]}" == "{2 * 1_000_033 * 1_000_039}"
   expect "{suggested.records["D"]}" == "{4 * 1_000_003 * 1_000_037}"
 }

@@ -4,9 +4,10 @@
 // This is the Bellman-Ford search, with products in place of sums and with Tarjan's subtree
 // disassembly, which notices a cycle as soon as it closes.
 
+import big { Nat }
 import graph { Components }
 import ./network { Arc, Network }
-import ./ratio { Ratio }
+import ./ratio { Ratio, ceil_div, nat }
 
 // In a group that has no contradiction, weights[to] ≥ ratio × weights[from] for every arc within
 // it. Each other group has one cycle in `contradictions`, as arc numbers, and its weights mean
@@ -38,6 +39,20 @@ pub fn Balance.is_tight(self, arc: Arc) -> Bool {
   @groups.labels[arc.from] == @groups.labels[arc.to]
     and arc.ratio is some(ratio)
     and @weights[arc.from].mul(ratio) == @weights[arc.to]
+}
+
+// The smallest whole numbers that are in the proportions of the members' weights.
+pub fn Balance.whole_weights(self, members: [u32]) -> List<Nat> {
+  weights = members.map(member => @weights[member])
+  var multiple = nat(1), divisor = nat(0)
+  for weight in weights {
+    multiple = multiple.mul(ceil_div(weight.denominator, multiple.gcd(weight.denominator)))
+    divisor = divisor.gcd(weight.numerator)
+  }
+
+  weights.map(
+    weight => ceil_div(weight.numerator, divisor).mul(ceil_div(multiple, weight.denominator))
+  )
 }
 
 // The arcs in `raised_by` form a forest, in which a type's weight is exactly its parent's times the

@@ -17,6 +17,7 @@ import ./plan { are_valid, keeps_maximums }
 import ./ratio { floor_div, nat }
 import ./sizing { grow, least_partners }
 import ./smallest { Rival }
+import ./strides { Strides }
 
 pub type Most = records(Nat) | no_limit | not_known
 
@@ -154,11 +155,12 @@ pub fn find_most(
   model: Model,
   network: Network,
   balance: Balance,
+  strides: Strides,
   bounds: [Bounds],
   ceilings: [Nat?],
   fitting: [Nat],
 ) -> List<Most> {
-  proved require are_valid(bounds, model), ceilings.size == bounds.size
+  proved require are_valid(bounds, model), ceilings.size == bounds.size, strides.are_forced(network)
   claim result.size == ceilings.size
   claim every number, most in result {
     if most is :records(count) {
@@ -183,7 +185,7 @@ pub fn find_most(
 
   // Multiples of any sizes that fit the model show that the types with no limit can really grow.
   var sizes = least_partners(network, reached.map(most => most != nat(0)))
-  _ = grow(edit sizes, network, balance)
+  _ = grow(edit sizes, network, balance, strides)
   unit = sizes.map(size => some(size))
   if not can_be_reached(reached, unit, model, bounds) { panic("the most records break a bound") }
 

@@ -5,9 +5,11 @@ import ./samples { model_of, plan_of, school }
 fn most_of(model: Model, rows: [(Str, Bounds)]) -> Text {
   network = Network.of(model)
   balance = Balance.of(network)
+  strides = Strides.of(network, balance)
   bounds = bounds_by_number(model, plan_of(rows))
   ceilings = find_ceilings(network, balance, bounds, List.filled(bounds.size, false))
-  most = find_most(model, network, balance, bounds, ceilings, List.filled(bounds.size, nat(0)))
+  most =
+    find_most(model, network, balance, strides, bounds, ceilings, List.filled(bounds.size, nat(0)))
   most.map(each => "{each}").join(", ")
 }
 

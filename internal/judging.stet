@@ -12,6 +12,7 @@ import ./populations { Populations }
 import ./shortfalls { find_shortfalls }
 import ./sizing { by_name, grow, populations_of }
 import ./smallest { Rival }
+import ./strides { Strides }
 import ./verdict { LowMaximums, Verdict, Workable, heeds_empty_types, suit_plan }
 
 // No type with a planned minimum above 0 may be empty.
@@ -26,15 +27,16 @@ pub fn judge(
   proved require are_explained(why_empty, model)
   claim result.follows_from(model, bounds)
 
+  strides = Strides.of(network, balance)
   demands = Frozen.of(Demands.of(model, network, balance, bounds))
   if find_low_maximums(model, bounds, demands) is some(low) { return :cannot_be_met(:too_low(low)) }
 
   is_empty = why_empty.map(entry => entry is not none)
   ceilings = find_ceilings(network, balance, bounds, is_empty)
-  populations = find_populations(model, network, balance, bounds, demands.value, ceilings)
+  populations = find_populations(model, network, balance, strides, bounds, demands.value, ceilings)
     else return :not_settled
 
-  most = find_most(model, network, balance, bounds, ceilings, populations.records.values())
+  most = find_most(model, network, balance, strides, bounds, ceilings, populations.records.values())
   prove every rival: Rival {
     if rival.meets_steps(model) { rival.meets_arcs(network) }
   }
@@ -69,12 +71,13 @@ fn find_populations(
   model: Model,
   network: Network,
   balance: Balance,
+  strides: Strides,
   bounds: [Bounds],
   demands: Demands,
   ceilings: [Nat?],
 ) -> Populations? {
   proved require network.describes(model), are_valid(bounds, model)
-  proved require demands.are_sound(model, bounds)
+  proved require demands.are_sound(model, bounds), strides.are_forced(network)
   claim if result is some(populations) { suit_plan(populations, model, bounds) }
   claim if result is none { demands.is_cut_short }
 
@@ -82,7 +85,7 @@ fn find_populations(
   var sizes = copy forced, are_smallest = true
   if demands.is_cut_short {
     // These sizes can overshoot the plan, but the smaller of two solutions is a solution too.
-    are_smallest = grow(edit sizes, network, balance)
+    are_smallest = grow(edit sizes, network, balance, strides)
     cap(edit sizes, ceilings)
   }
 

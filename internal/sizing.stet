@@ -1,12 +1,11 @@
 // Works out whole-number populations.
 //
 // Every limit only pushes a population up, so raising each to what the others demand arrives at the
-// smallest solution. That can take exponentially long, as finding the smallest is NP-hard. So a
-// group of types that doesn't settle soon goes on in longer strides, which the proofs don't follow.
-// If that fails too, it's given a multiple of its exact weights, which can be far too large.
+// smallest solution. A type that has a stride goes straight to its next multiple. The rest can
+// still take exponentially long, as finding the smallest is NP-hard. So a group of types that
+// doesn't settle soon is given a multiple of its exact weights, which can be far too large.
 
 import big { Nat }
-import graph { Components }
 import ./balance { Balance }
 import ./model { Model }
 import ./network { Arc, Network, number_of }
@@ -15,9 +14,10 @@ import ./ratio { ceil_div, nat }
 import ./smallest {
   Rival, are_fewest_links, are_forced, forced_sizes_are_fewest, has_fewest_records, least_total,
 }
+import ./strides { Strides }
 
-// A group may make this many visits to its types, plus this many sweeps of them all, before it
-// gives up on settling. None of these numbers can make an answer wrong, only larger.
+// A group may make this many visits to its types, plus this many sweeps of them all, twice over,
+// before it gives up on settling. None of these numbers can make an answer wrong, only larger.
 pub const base_visits = 10_000
 pub const sweeps = 100
 
@@ -41,7 +41,7 @@ pub fn suggest(
   claim are_fewest_links(result.links, result.records, model)
 
   var sizes = least_partners(network, has_records)
-  are_smallest = grow(edit sizes, network, balance)
+  are_smallest = grow(edit sizes, network, balance, Strides.of(network, balance))
   suggested = populations_of(model, sizes, are_smallest)
   for number, is_populated in has_records {
     if suggested.has_records(model.types.key_at(number)) != is_populated {
@@ -58,7 +58,8 @@ pub fn suggest(
 
 // Raises sizes until every ratio holds, and returns whether they're known to have risen no further
 // than they had to. Each type that has records must have enough partners already.
-pub fn grow(edit sizes: List<Nat>, network: Network, balance: Balance) -> Bool {
+pub fn grow(edit sizes: List<Nat>, network: Network, balance: Balance, strides: Strides) -> Bool {
+  proved require strides.are_forced(network)
   claim sizes.size == old sizes.size
   claim every rival: Rival {
     if result and rival.meets_arcs(network) and rival.is_at_least(old sizes) {
@@ -66,18 +67,15 @@ pub fn grow(edit sizes: List<Nat>, network: Network, balance: Balance) -> Bool {
     }
   }
 
-  tight_sets = network.graph_where(arc => balance.is_tight(arc)).strongly_connected_components()
   var are_smallest = true
   for group in reverse 0..balance.groups.count {
     members = balance.groups.members(group)
     if sizes[members[0]].is_zero() { continue }
 
     floors = members.map(member => sizes[member])
-    if not settle(edit sizes, network, balance, group, strides: Map()) {
+    if not settle(edit sizes, network, balance, strides, group) {
       are_smallest = false
-      if not settle(edit sizes, network, balance, group, strides_of(members, balance, tight_sets)) {
-        for at, size in scaled_weights(balance, members, floors) { sizes[members[at]] = size }
-      }
+      for at, size in scaled_weights(balance, members, floors) { sizes[members[at]] = size }
     }
 
     // Only now is the group final, so that it can make its demands on later ones.
@@ -143,20 +141,18 @@ pub fn least_partners(network: Network, has_records: [Bool]) -> List<Nat> {
   sizes
 }
 
-// Raises a group's populations until the ratios within it hold. Returns false if it gives up. A
-// type that has a stride is only raised to multiples of it.
+// Raises a group's populations until the ratios within it hold. Returns false if it gives up.
 fn settle(
   edit sizes: List<Nat>,
   network: Network,
   balance: Balance,
+  strides: Strides,
   group: Size,
-  strides: Map<Size, Nat>,
 ) -> Bool {
+  proved require strides.are_forced(network)
   claim sizes.size == old sizes.size
   claim every rival: Rival {
-    if strides.is_empty() and rival.meets_arcs(network) and rival.is_at_least(old sizes) {
-      rival.is_at_least(sizes)
-    }
+    if rival.meets_arcs(network) and rival.is_at_least(old sizes) { rival.is_at_least(sizes) }
   }
 
   members = balance.groups.members(group)
@@ -166,22 +162,18 @@ fn settle(
     queued.add(member)
   }
 
-  var visits_left = base_visits + sweeps * members.sum(member => visit_cost(network, member))
+  var visits_left = 2 * (base_visits + sweeps * members.sum(member => visit_cost(network, member)))
   while visits_left > 0 {
     decreases visits_left
 
     from = queue.pop_front() else return true
     visits_left -= visit_cost(network, from)
     queued.swap_remove(from)
+    strides.round_up(edit sizes, from)
     for number in network.leaving[from] {
       arc = network.arcs[number]
       if balance.groups.labels[arc.to] != group { continue }
-      if not raise(edit sizes, arc) { continue }
-      if strides.get(arc.to) is some(stride) {
-        sizes[arc.to] = ceil_div(sizes[arc.to], stride).mul(stride)
-      }
-
-      if queued.add(arc.to) { queue.push_back(arc.to) }
+      if raise(edit sizes, arc) and queued.add(arc.to) { queue.push_back(arc.to) }
     }
   }
 
@@ -206,40 +198,13 @@ fn raise(edit sizes: List<Nat>, arc: Arc) -> Bool {
   true
 }
 
-// Tight cycles hold the types of each tight set in fixed proportions. So their populations can only
-// be multiples of the smallest whole numbers in those proportions, which are their strides.
-fn strides_of(members: [u32], balance: Balance, tight_sets: Components) -> Map<Size, Nat> {
-  var strides = Map<Size, Nat>()
-  for member in members {
-    if strides.has(member) { continue }
-    tight_set = tight_sets.members(tight_sets.labels[member])
-    for at, stride in whole_weights(balance, tight_set) { strides[tight_set[at]] = stride }
-  }
-
-  strides
-}
-
 // The smallest multiple of the members' weights that's whole, and that reaches each one's floor.
 fn scaled_weights(balance: Balance, members: [u32], floors: [Nat]) -> List<Nat> {
-  whole = whole_weights(balance, members)
+  whole = balance.whole_weights(members)
   var factor = nat(1)
   for at, floor in floors { factor = larger(factor, ceil_div(floor, whole[at])) }
 
   whole.map(size => size.mul(factor))
-}
-
-// The smallest whole numbers that are in the proportions of the members' weights.
-fn whole_weights(balance: Balance, members: [u32]) -> List<Nat> {
-  weights = members.map(member => balance.weights[member])
-  var multiple = nat(1), divisor = nat(0)
-  for weight in weights {
-    multiple = multiple.mul(ceil_div(weight.denominator, multiple.gcd(weight.denominator)))
-    divisor = divisor.gcd(weight.numerator)
-  }
-
-  weights.map(
-    weight => ceil_div(weight.numerator, divisor).mul(ceil_div(multiple, weight.denominator))
-  )
 }
 
 fn larger(a: Nat, b: Nat) -> Nat {

@@ -63,13 +63,26 @@ fn star(count: Int) -> Model {
   model
 }
 
-// The hub is on a nearly tight cycle, which is slow to size, and loosely tied to all the rest.
+// The hub is at large exact ratios to two types.
+fn exact_hub(count: Int) -> Model {
+  var model = numbered_types(count)
+  link(edit model, 0, :exactly(997), 1, :exactly(991))
+  link(edit model, 0, :exactly(983), 2, :exactly(977))
+  with_spokes(model)
+}
+
+// The hub is on a nearly tight cycle, which is slow to size.
 fn restless_hub(count: Int) -> Model {
   var model = numbered_types(count)
   link(edit model, 0, :at_least(1_000_001), 1, :at_most(1_000_000))
   link(edit model, 1, :at_least(999_999), 0, :at_most(1_000_000))
   link(edit model, 2, :at_least(2_000_001), 0, :any_number)
-  for spoke in 3..count {
+  with_spokes(model)
+}
+
+// Ties the first type loosely to all but the first three.
+fn with_spokes(take model: Model) -> Model {
+  for spoke in 3..model.types.size {
     link(edit model, 0, :between(1, 5), spoke, :between(1, 1_000_000))
   }
 
@@ -260,8 +273,9 @@ fn main() -> u8 {
   measure("star", star(broad), 0, broad - 1)
   measure("hierarchy", hierarchy(broad), 0, 0)
   measure("snug chain", snug_chain(broad), 0, 0)
+  measure("exact hub", exact_hub(broad), 0, 0)
   measure("restless hub", restless_hub(broad), 0, 0, may_fall_back: true)
-  measure("doubling", doubling(deep), 0, 0, may_fall_back: true)
+  measure("doubling", doubling(deep), 0, 0)
   measure("tight ring", ring(deep, 2), 0, 2 * deep)
   measure("broken ring", ring(deep, 3), deep, 0)
   measure("dominoes", dominoes(deep), deep, 0)

@@ -3,6 +3,7 @@
 
 import random
 import ../cardinality { Bounds, Model, Side, analyze }
+import ../internal/samples { link }
 
 type Kind = a | b | c
 
@@ -26,10 +27,10 @@ test "any limits at all get an answer" (rows: List<(Kind, Bounds, Kind, Bounds)>
 
 test "huge ratios that are exact, or a hair from it, get populations" {
   var fallbacks = 0
-  for seed in 0..60 {
+  for seed in 0..80 {
     var rng = random.new(seed)
     hidden = List.filled_by(5, _ => 2 + rng.below(1_000_000_000))
-    var model = Model(["T0", "T1", "T2", "T3", "T4"])
+    var model = Model(["T0", "T1", "T2", "T3", "T4", "T5"])
     for number in 0..7 {
       (a, b) = (rng.below(5), rng.below(5))
       (per_a, per_b) = (hidden[b] * 1000, hidden[a] * 1000)
@@ -40,11 +41,18 @@ test "huge ratios that are exact, or a hair from it, get populations" {
       )
     }
 
+    // The last few get a nearly tight cycle too.
+    if seed >= 60 {
+      n = 300 * hidden[0]
+      link(edit model, 0, :at_least(n + 1), 5, :at_most(n))
+      link(edit model, 5, :at_least(n - 1), 0, :at_most(n))
+    }
+
     report = analyze(model)
     expect report.is_satisfiable()
     if not report.populations.are_smallest { fallbacks += 1 }
   }
 
   // Both ways of sizing a group were tried.
-  expect 0 < fallbacks < 60
+  expect 0 < fallbacks <= 20
 }

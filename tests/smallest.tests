@@ -48,7 +48,7 @@ test "models of dozens of types get the smallest populations" {
   }
 }
 
-test "a few types get the smallest populations, even if that takes thousands of small steps" {
+test "a few types get the smallest populations, even if those are in the thousands" {
   model = model_of([
     ("ab", "A", :exactly(59), "B", :exactly(61)),
     ("bc", "B", :exactly(47), "C", :exactly(53)),
@@ -148,8 +148,7 @@ fn force_ratio(edit model: Model, known: [Int], from: Int, to: Int) {
   link(edit model, from, :at_least(known[to] / common), to, :at_most(known[from] / common))
 }
 
-test "no type gets more records than it has in populations that are known to fit" {
-  var fallbacks = 0
+test "tight cycles get the smallest populations, which are within those that are known to fit" {
   for seed in 0..100 {
     (model, known) = model_with_known_answer(seed)
     suggested = analyze(model).populations
@@ -157,8 +156,6 @@ test "no type gets more records than it has in populations that are known to fit
       expect count.to_integer().to_int() is some(records) and records <= known[at]
     }
 
-    if not suggested.are_smallest { fallbacks += 1 }
+    expect suggested.are_smallest
   }
-
-  expect fallbacks >= 20
 }
