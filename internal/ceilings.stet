@@ -42,9 +42,11 @@ pub spec fn leaves_empty(rival: Rival, is_empty: [Bool]) -> Bool {
 pub fn find_ceilings(
   network: Network,
   balance: Balance,
+  strides: Strides,
   bounds: [Bounds],
   is_empty: [Bool],
 ) -> List<Nat?> {
+  proved require strides.are_forced(network)
   proved require every arc in network.arcs {
     (arc.from == arc.to) == (arc.step.from == arc.step.to)
   }
@@ -64,7 +66,7 @@ pub fn find_ceilings(
 
   for group in 0..balance.groups.count {
     if not is_empty[balance.groups.members(group)[0]] {
-      settle(edit ceilings, network, balance, group)
+      settle(edit ceilings, network, balance, strides, group)
     }
   }
 
@@ -75,7 +77,14 @@ pub fn find_ceilings(
 }
 
 // Lowers a group's ceilings until its ratios hold or the agenda gives up, and then passes them on.
-fn settle(edit ceilings: List<Nat?>, network: Network, balance: Balance, group: Size) {
+fn settle(
+  edit ceilings: List<Nat?>,
+  network: Network,
+  balance: Balance,
+  strides: Strides,
+  group: Size,
+) {
+  proved require strides.are_forced(network)
   claim ceilings.size == old ceilings.size
   claim every rival: Rival {
     if rival.meets_arcs(network) and is_under(rival, old ceilings) { is_under(rival, ceilings) }
@@ -88,6 +97,7 @@ fn settle(edit ceilings: List<Nat?>, network: Network, balance: Balance, group: 
   }
 
   while agenda.next(network) is some(to) {
+    strides.round_down(edit ceilings, to)
     for number in network.entering[to] {
       arc = network.arcs[number]
       if balance.groups.labels[arc.from] != group { continue }

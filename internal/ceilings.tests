@@ -7,7 +7,7 @@ fn most_of(model: Model, rows: [(Str, Bounds)]) -> Text {
   balance = Balance.of(network)
   strides = Strides.of(network, balance)
   bounds = bounds_by_number(model, plan_of(rows))
-  ceilings = find_ceilings(network, balance, bounds, List.filled(bounds.size, false))
+  ceilings = find_ceilings(network, balance, strides, bounds, List.filled(bounds.size, false))
   most =
     find_most(model, network, balance, strides, bounds, ceilings, List.filled(bounds.size, nat(0)))
   most.map(each => "{each}").join(", ")
@@ -27,6 +27,18 @@ test "a type that can't have enough partners has no records, and nor do those th
 
   expect most_of(model, [("Judge", :at_most(3))]) == "no limit, 3, no limit"
   expect most_of(model, [("Judge", :at_most(2))]) == "0, 0, 0"
+}
+
+test "huge exact ratios go straight to the last multiple that fits" {
+  model = model_of([
+    ("ab", "A", :exactly(1_000_003), "B", :exactly(1_000_033)),
+    ("bc", "B", :exactly(1_000_037), "C", :exactly(1_000_039)),
+  ])
+
+  stride = 1_000_033 * 1_000_039
+  expect most_of(model, [("A", :at_most(stride - 1))]) == "0, 0, 0"
+  expect most_of(model, [("A", :at_most(each(stride, 2 * stride - 1)))])
+    == "{stride}, 1000042000117, 1000040000111"
 }
 
 test "a search that's cut short leaves its own types unknown, and those that need them" {

@@ -32,7 +32,7 @@ pub fn judge(
   if find_low_maximums(model, bounds, demands) is some(low) { return :cannot_be_met(:too_low(low)) }
 
   is_empty = why_empty.map(entry => entry is not none)
-  ceilings = find_ceilings(network, balance, bounds, is_empty)
+  ceilings = find_ceilings(network, balance, strides, bounds, is_empty)
   populations = find_populations(model, network, balance, strides, bounds, demands.value, ceilings)
     else return :not_settled
 

@@ -7,9 +7,10 @@
 import big { Nat }
 import graph { Components }
 import ./balance { Balance }
+import ./largest { is_under }
 import ./network { Arc, Network }
 import ./proportions { divides, forced_strides }
-import ./ratio { ceil_div, nat }
+import ./ratio { ceil_div, floor_div, nat }
 import ./smallest { Rival }
 
 pub type Strides {
@@ -59,6 +60,18 @@ pub fn Strides.round_up(self, edit sizes: List<Nat>, type_number: Size) {
 
   stride = @sizes.get(type_number) else return
   sizes[type_number] = ceil_div(sizes[type_number], stride).mul(stride)
+}
+
+// Lowers a type's ceiling to the last multiple of its stride.
+pub fn Strides.round_down(self, edit ceilings: List<Nat?>, type_number: Size) {
+  claim ceilings.size == old ceilings.size
+  claim every rival: Rival {
+    if @are_kept_by(rival) and is_under(rival, old ceilings) { is_under(rival, ceilings) }
+  }
+
+  stride = @sizes.get(type_number) else return
+  most = ceilings[type_number] else return
+  ceilings[type_number] = floor_div(most, stride).mul(stride)
 }
 
 // The shortest ways by tight arcs from one type to the rest of its set, and from them back to it.
