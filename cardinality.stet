@@ -10,6 +10,7 @@ import ./internal/demands
 import ./internal/empty_types { are_explained, find_empty_types }
 import ./internal/judging { judge }
 import ./internal/model as models
+import ./internal/multiples
 import ./internal/needs { find_needed_types, is_needed }
 import ./internal/network { Network, number_of }
 import ./internal/plan as plans { bounds_by_number, is_at_fault, names_first_fault, stand_for }
@@ -46,6 +47,7 @@ pub type LowMaximums = verdicts.LowMaximums
 pub type Shortfall = shortfalls.Shortfall
 pub type Demand = demands.Demand
 pub type Basis = demands.Basis
+pub type Multiple = multiples.Multiple
 
 pub fn analyze(model: Model) -> Report {
   claim every empty in result.empty_types { empty.follows_from(model) }

@@ -11,9 +11,11 @@ import ./internal/demands { Demand, is_chain }
 import ./internal/empty_types { EmptyType }
 import ./internal/largest { Goal, can_have }
 import ./internal/model { Bounds, End, Model, Relationship, Side }
+import ./internal/multiples { Multiple, meets_each }
 import ./internal/needs { is_needed, is_self_sufficient }
 import ./internal/plan { Planned, keeps_maximums, reaches_minimums, stand_for }
 import ./internal/populations { Populations, can_share, count_in, satisfy_bounds }
+import ./internal/proportions { divides }
 import ./internal/shortfalls { Shortfall, shortfall_is_explained, shortfall_is_needed }
 import ./internal/smallest { Rival, are_fewest_links, has_fewest_records, least_total, step_is_met }
 import ./internal/unreachable_limits { UnreachableLimit }
@@ -504,6 +506,13 @@ pub proof fn raising_maximums_repairs_a_plan(model: Model, plan: [Planned]) {
 // The demand is just what its step's declared limits make of the demand before it.
 pub spec fn is_exact_step(demand: Demand, before: Demand, model: Model) -> Bool {
   (records, earlier) = (demand.records.value(), before.records.value())
+  if demand.basis is :multiple(multiple) {
+    return demand.name == before.name
+      and multiple.is_forced(demand.name, model)
+      and divides(multiple.stride.value(), records)
+      and records - multiple.stride.value() < earlier <= records
+  }
+
   demand.basis is :ratio(step) | :partners(step)
     and step.is_declared_in(model)
     and step.from == before.name
@@ -542,6 +551,21 @@ pub proof fn reasons_are_exact(model: Model, plan: [Planned], shortfall: Shortfa
   } by {
     if shortfall.follows_from(model, bounds) { shortfall_is_explained(shortfall, model, bounds) }
   }
+}
+
+// Where a reason gives limits for a multiple, no data with plain links has any other number.
+pub proof fn multiples_hold_of_data(
+  model: Model,
+  multiple: Multiple,
+  name: Text,
+  dataset: Dataset,
+) {
+  require multiple.is_forced(name, model), model.types.has(name)
+  require obeys(dataset, model), has_plain_links(dataset, model)
+  claim population(dataset, name) % multiple.stride.value() == 0
+
+  plain_data_is_a_rival(model, dataset)
+  prove meets_each(rival_from(dataset, model), multiple.steps, model)
 }
 
 // A side that's saved in either form loads back equal, with or without a role.

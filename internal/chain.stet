@@ -39,6 +39,15 @@ internal fn Step.limits(self) -> Text {
   "{@need()} and each {@to} has at most {most}"
 }
 
+// The step's whole sentence, for a relationship that's exact on both sides.
+internal fn Step.equality(self) -> Text {
+  max = @max else panic("an exact side has a maximum")
+  near = side_count(@min, @end, @from, @to, @from_role, @to_role)
+  far = side_count(max, @end.other(), @to, @from, @to_role, @from_role)
+  "In {@relationship}, each {@from} has exactly {near} and each {@to} has exactly {far}, "
+    + "so {@min} × {@from} = {max} × {@to}."
+}
+
 // How many `to` it takes to give one `from` its links, if none is repeated or leads back to it.
 internal fn Step.partners(self) -> Nat {
   claim result.value() == @min + Int(@from == @to)

@@ -5,10 +5,14 @@ import ./agenda { Agenda }
 import ./balance { Balance }
 import ./chain { Step }
 import ./model { Bounds, Model }
+import ./multiples { Multiple, meets_each }
 import ./network { Arc, Network }
 import ./plan { reaches_minimums }
+import ./proportions { divides }
 import ./ratio { ceil_div, nat }
+import ./shortcuts { Mark, Shortcuts }
 import ./smallest { Rival, step_is_met }
+import ./strides { Strides }
 
 // It takes at least this many records of a type.
 pub data Demand { name: Text, records: Nat, basis: Basis }
@@ -20,23 +24,45 @@ pub type Basis =
   | ratio(Frozen<Step>)
   // One record's links all go to different records, and none of those is the record itself.
   | partners(Frozen<Step>)
+  // The records before, which are of this same type, rounded up to a multiple of its stride.
+  | multiple(Frozen<Multiple>)
 
 pub Demand is Shown {
-  fn text(self) -> Text {
-    limits = match @basis {
-      :planned_minimum => return "The plan has at least {@records} {@name}."
-      :ratio(step) => step.limits()
-      :partners(step) => if step.from != step.to {
-        "{step.need()}, all different"
-      } else if step.from_role is none {
-        "{step.need()}, all with different records other than itself"
-      } else {
-        "{step.need()}, all different and none of them itself"
+  fn text(self) -> Text { in_words([self]) }
+}
+
+// A line for each demand. A multiple comes after the limits that force it, unless they're above.
+pub fn in_words(chain: [Demand]) -> Text {
+  var lines = List<Text>(), given = Set<Text>()
+  for demand in chain {
+    if demand.basis is :multiple(multiple) {
+      for limits in multiple.limits() {
+        if given.add(limits) { lines.push(limits) }
       }
     }
 
-    "{limits}, so it takes at least {@records} {@name}."
+    lines.push(demand.sentence())
   }
+
+  lines.join("\n")
+}
+
+fn Demand.sentence(self) -> Text {
+  limits = match @basis {
+    :planned_minimum => return "The plan has at least {@records} {@name}."
+    :ratio(step) => step.limits()
+    :partners(step) => if step.from != step.to {
+      "{step.need()}, all different"
+    } else if step.from_role is none {
+      "{step.need()}, all with different records other than itself"
+    } else {
+      "{step.need()}, all different and none of them itself"
+    }
+    :multiple(multiple) =>
+      "By the limits above, the number of {@name} is a multiple of {multiple.stride}"
+  }
+
+  "{limits}, so it takes at least {@records} {@name}."
 }
 
 // The demand is a planned minimum, or exactly what declared limits make of the demand before it.
@@ -52,6 +78,10 @@ pub spec fn is_forced(demand: Demand, before: Demand, model: Model, bounds: [Bou
     :partners(step) => demand.is_across(step.value, before, model)
       and earlier > 0
       and records == step.min + Int(step.from == step.to)
+    :multiple(multiple) => demand.name == before.name
+      and multiple.is_forced(demand.name, model)
+      and divides(multiple.stride.value(), records)
+      and records - multiple.stride.value() < earlier <= records
   }
 }
 
@@ -64,7 +94,14 @@ pub spec fn is_chain(chain: [Demand], model: Model, bounds: [Bounds]) -> Bool {
 }
 
 // Checks one step against the model and the planned bounds alone, without trusting the search.
-fn Demand.follows_from(self, before: Demand, model: Model, bounds: [Bounds]) -> Bool {
+fn Demand.follows_from(
+  self,
+  before: Demand,
+  model: Model,
+  bounds: [Bounds],
+  multiples: Map<Text, Frozen<Multiple>>,
+) -> Bool {
+  proved require every name, multiple in multiples { multiple.is_forced(name, model) }
   claim if result { is_forced(self, before, model, bounds) }
 
   not @records.is_zero() and match @basis {
@@ -77,6 +114,9 @@ fn Demand.follows_from(self, before: Demand, model: Model, bounds: [Bounds]) -> 
     :partners(step) => @is_across(step.value, before, model)
       and not before.records.is_zero()
       and @records == step.partners()
+    :multiple(multiple) => @name == before.name
+      and multiples.get(@name) == multiple
+      and @records == ceil_div(before.records, multiple.stride).mul(multiple.stride)
   }
 }
 
@@ -85,7 +125,8 @@ fn Demand.is_across(self, step: Step, before: Demand, model: Model) -> Bool {
 }
 
 // A demand, and the place in the trail of the one that it rests on. A planned minimum has its own.
-data Traced { demand: Demand, before: Size }
+// `depth` is how many steps its chain has.
+data Traced { demand: Demand, before: Size, depth: Int }
 
 // Every demand that raised a type's number, in the order that they were made. Chains that begin
 // alike share their steps here, or many long ones would take far more room than the search did.
@@ -93,6 +134,9 @@ pub type Demands {
   trail: List<Traced> = [],
   // The place of each type's latest demand, by its number.
   latest: List<Size?>,
+  // The limits that force each multiple in the trail, by its type's name.
+  multiples: Map<Text, Frozen<Multiple>> = Map(),
+  shortcuts: Shortcuts,
   // If so, the minimums may force still more.
   pub readonly is_cut_short: Bool = false,
 }
@@ -129,12 +173,18 @@ pub spec fn Demands.are_sound(self, model: Model, bounds: [Bounds]) -> Bool {
 }
 
 // No type with a planned minimum above 0 may be empty. The planned maximums play no part.
-pub fn Demands.of(model: Model, network: Network, balance: Balance, bounds: [Bounds]) -> Demands {
+pub fn Demands.of(
+  model: Model,
+  network: Network,
+  balance: Balance,
+  strides: Strides,
+  bounds: [Bounds],
+) -> Demands {
   claim result.are_sound(model, bounds)
 
-  var demands = Demands { latest: List.filled(network.type_count, none) }
-  demands.start(model, network, bounds)
-  for group in reverse 0..balance.groups.count { demands.settle(network, balance, group) }
+  var demands = Demands { latest: List.filled(network.type_count, none), shortcuts: Shortcuts() }
+  demands.start(model, network, strides, bounds)
+  for group in reverse 0..balance.groups.count { demands.settle(network, balance, strides, group) }
 
   if not demands.follow_from(model, bounds) {
     panic("records were demanded for a reason that doesn't hold")
@@ -194,12 +244,17 @@ spec fn Demands.has_step(self, before: Demand, demand: Demand) -> Bool {
 }
 
 // Makes the planned minimums' demands, and gives partners to each type that they lead to.
-fn Demands.start(edit self, model: Model, network: Network, bounds: [Bounds]) {
+fn Demands.start(edit self, model: Model, network: Network, strides: Strides, bounds: [Bounds]) {
   var queue = Deque<Size>()
   for number, planned in bounds {
     if planned.min() == 0 { continue }
     name = model.types.key_at(number)
-    @add(number, Demand { name, records: nat(planned.min()), basis: :planned_minimum }, @trail.size)
+    @add(
+      strides,
+      number,
+      Demand { name, records: nat(planned.min()), basis: :planned_minimum },
+      @trail.size,
+    )
     queue.push_back(number)
   }
 
@@ -207,13 +262,13 @@ fn Demands.start(edit self, model: Model, network: Network, bounds: [Bounds]) {
     for number in network.leaving[from] {
       arc = network.arcs[number]
       if @latest[arc.to] is none { queue.push_back(arc.to) }
-      _ = @raise(arc, arc.step.partners(), :partners(arc.step))
+      _ = @raise(strides, arc, arc.step.partners(), :partners(arc.step))
     }
   }
 }
 
 // Raises a group's numbers until its ratios hold or the agenda gives up, and then passes them on.
-fn Demands.settle(edit self, network: Network, balance: Balance, group: Size) {
+fn Demands.settle(edit self, network: Network, balance: Balance, strides: Strides, group: Size) {
   members = balance.groups.members(group)
   if @latest[members[0]] is none { return }
 
@@ -221,9 +276,13 @@ fn Demands.settle(edit self, network: Network, balance: Balance, group: Size) {
   for member in members.sorted() { agenda.add(balance, member, @records(member)) }
 
   while agenda.next(network) is some(from) {
+    if @raise_to_multiple(network, balance, strides, from) is some(raised) {
+      agenda.add(balance, raised, @records(raised))
+    }
+
     for number in network.leaving[from] {
       arc = network.arcs[number]
-      if balance.groups.labels[arc.to] == group and @raise_by_ratio(arc) {
+      if balance.groups.labels[arc.to] == group and @raise_by_ratio(strides, arc) {
         agenda.add(balance, arc.to, @records(arc.to))
       }
     }
@@ -233,37 +292,71 @@ fn Demands.settle(edit self, network: Network, balance: Balance, group: Size) {
   for member in members {
     for number in network.leaving[member] {
       arc = network.arcs[number]
-      if balance.groups.labels[arc.to] != group { _ = @raise_by_ratio(arc) }
+      if balance.groups.labels[arc.to] != group { _ = @raise_by_ratio(strides, arc) }
     }
   }
 }
 
-fn Demands.raise_by_ratio(edit self, arc: Arc) -> Bool {
+// Takes a type's tight set to its next multiple, if it's time to. Returns the type that it raised.
+fn Demands.raise_to_multiple(
+  edit self,
+  network: Network,
+  balance: Balance,
+  strides: Strides,
+  type_number: Size,
+) -> Size? {
+  place = try @latest[type_number]
+  mark = Mark { type_number, place, depth: @trail[place].depth }
+  (lead, records) = try @shortcuts.choose(strides, mark, @trail[place].demand.records)
+  if records.compare(@records(lead.type_number)) <= 0 { return none }
+
+  name = copy @trail[lead.place].demand.name
+  multiple = @multiples.get_or_insert_by(
+    name,
+    () => Frozen.of(strides.explain(network, balance, lead.type_number)),
+  )
+  @add(strides, lead.type_number, Demand { name, records, basis: :multiple(multiple) }, lead.place)
+  lead.type_number
+}
+
+fn Demands.raise_by_ratio(edit self, strides: Strides, arc: Arc) -> Bool {
   ratio = arc.ratio else return false
   records = ceil_div(@records(arc.from).mul(ratio.numerator), ratio.denominator)
-  @raise(arc, records, :ratio(arc.step))
+  @raise(strides, arc, records, :ratio(arc.step))
 }
 
 // Demands some records of an arc's target, and returns whether that's more than it had.
-fn Demands.raise(edit self, arc: Arc, take records: Nat, take basis: Basis) -> Bool {
+fn Demands.raise(
+  edit self,
+  strides: Strides,
+  arc: Arc,
+  take records: Nat,
+  take basis: Basis,
+) -> Bool {
   if records.compare(@records(arc.to)) <= 0 { return false }
   before = @latest[arc.from] else panic("only a type with records makes demands")
-  @add(arc.to, Demand { name: arc.step.to, records, basis }, before)
+  @add(strides, arc.to, Demand { name: arc.step.to, records, basis }, before)
   true
 }
 
-fn Demands.add(edit self, type_number: Size, take demand: Demand, before: Size) {
-  @latest[type_number] = @trail.size
-  @trail.push(Traced { demand, before })
+fn Demands.add(edit self, strides: Strides, type_number: Size, take demand: Demand, before: Size) {
+  place = @trail.size
+  depth = if before == place { 0 } else { @trail[before].depth + 1 }
+  @shortcuts.note(strides, Mark { type_number, place, depth }, demand.records)
+  @latest[type_number] = place
+  @trail.push(Traced { demand, before, depth })
 }
 
 fn Demands.follow_from(self, model: Model, bounds: [Bounds]) -> Bool {
   claim if result { @are_sound(model, bounds) }
 
+  if not @multiples.all((name, multiple) => multiple.follows_from(name, model)) { return false }
   for at, traced in @trail {
     is_start = traced.demand.basis is :planned_minimum
     if traced.before > at or (traced.before == at) != is_start { return false }
-    if not traced.demand.follows_from(@trail[traced.before].demand, model, bounds) { return false }
+    if not traced.demand.follows_from(@trail[traced.before].demand, model, bounds, @multiples) {
+      return false
+    }
   }
 
   for number, place in @latest {
@@ -286,6 +379,11 @@ proof fn demand_is_met(demands: Demands, at: Int, model: Model, bounds: [Bounds]
   if demand.basis is :ratio(step) | :partners(step) {
     demand_is_met(demands, demands.trail[at].before, model, bounds, rival)
     prove step_is_met(step.value, rival.count_of(step.from, model), rival.count_of(step.to, model))
+  }
+
+  if demand.basis is :multiple(multiple) {
+    demand_is_met(demands, demands.trail[at].before, model, bounds, rival)
+    prove meets_each(rival, multiple.steps, model)
   }
 }
 

@@ -1,9 +1,11 @@
 import ./plan { bounds_by_number }
-import ./samples { model_of, plan_of, school, small }
+import ./samples { model_of, outing, plan_of, school, small }
 
 fn demands_of(model: Model, rows: [(Str, Bounds)]) -> Demands {
   network = Network.of(model)
-  Demands.of(model, network, Balance.of(network), bounds_by_number(model, plan_of(rows)))
+  balance = Balance.of(network)
+  strides = Strides.of(network, balance)
+  Demands.of(model, network, balance, strides, bounds_by_number(model, plan_of(rows)))
 }
 
 test "a planned minimum forces records of the types that it needs, whatever their maximums" {
@@ -37,4 +39,33 @@ test "the check rejects a trail in which any number is one too large or too smal
   edit demand = demands.trail[each(0..demands.trail.size)].demand
   demand.records = nat(small(demand.records) + each(-1, 1))
   expect not demands.follow_from(school(), bounds)
+}
+
+test "the check rejects a multiple that's off, or that its limits don't force" {
+  bounds = bounds_by_number(outing(), plan_of([("Person", :at_least(500))]))
+  var demands = demands_of(outing(), [("Person", :at_least(500))])
+  real = demands.multiples["Person"].value
+  undeclared = Frozen.of(Step { ..real.steps[0].value, relationship: "other" })
+  (multiple, records) = each(
+    (real, 161_699),
+    (real, 323_400),
+    (Multiple { ..real, stride: nat(323_400) }, 323_400),
+    (Multiple { ..real, steps: real.steps[1..] }, 161_700),
+    (Multiple { ..real, steps: real.steps + [undeclared] }, 161_700),
+  )
+
+  // The trail is cut at the forgery, so that no later step gives it away.
+  place = demands.latest[0] else panic("Person has records")
+  demands.trail.truncate(place + 1)
+  demands.latest = List.filled(5, none)
+  expect demands.follow_from(outing(), bounds)
+
+  demands.multiples["Person"] = Frozen.of(multiple)
+  demands.trail[place].demand = Demand {
+    name: "Person",
+    records: nat(records),
+    basis: :multiple(Frozen.of(multiple)),
+  }
+
+  expect not demands.follow_from(outing(), bounds)
 }

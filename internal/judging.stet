@@ -28,7 +28,7 @@ pub fn judge(
   claim result.follows_from(model, bounds)
 
   strides = Strides.of(network, balance)
-  demands = Frozen.of(Demands.of(model, network, balance, bounds))
+  demands = Frozen.of(Demands.of(model, network, balance, strides, bounds))
   if find_low_maximums(model, bounds, demands) is some(low) { return :cannot_be_met(:too_low(low)) }
 
   is_empty = why_empty.map(entry => entry is not none)

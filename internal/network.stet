@@ -18,6 +18,14 @@ pub spec fn Arc.is_declared_in(self, model: Model) -> Bool {
     and if @ratio is some(ratio) { @step.max is some(max) and ratio.is_exactly(@step.min, max) }
 }
 
+pub fn Arc.of(take step: Frozen<Step>, model: Model) -> Arc {
+  claim if step.is_declared_in(model) { result.is_declared_in(model) }
+  claim result.step == step
+
+  ratio = if step.max is some(max) and max >= 1 { some(Ratio(step.min, max)) } else { none }
+  Arc { from: number_of(model, step.from), to: number_of(model, step.to), ratio, step }
+}
+
 // Types are numbered in the order that they were declared, and arcs by their place in `arcs`.
 pub data Network {
   type_count: Size,
@@ -43,12 +51,10 @@ pub fn Network.of(model: Model) -> Network {
 
       // An optional side gets no arc, so nothing is ever forced across it.
       if step.min == 0 { continue }
-      from = number_of(model, step.from)
-      to = number_of(model, step.to)
-      ratio = if step.max is some(max) and max >= 1 { some(Ratio(step.min, max)) } else { none }
-      network.leaving[from].push(network.arcs.size)
-      network.entering[to].push(network.arcs.size)
-      network.arcs.push(Arc { from, to, ratio, step: Frozen.of(step) })
+      arc = Arc.of(Frozen.of(step), model)
+      network.leaving[arc.from].push(network.arcs.size)
+      network.entering[arc.to].push(network.arcs.size)
+      network.arcs.push(arc)
     }
   }
 

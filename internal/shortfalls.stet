@@ -2,7 +2,7 @@
 
 import big { Nat }
 import ./chain { explained }
-import ./demands { Demand, Demands, chains_are_sound, demands_are_met, is_chain }
+import ./demands { Demand, Demands, chains_are_sound, demands_are_met, in_words, is_chain }
 import ./model { Bounds, Model }
 import ./plan { reaches_minimums }
 import ./ratio { nat }
@@ -29,7 +29,7 @@ pub Shortfall is Equal {
 pub Shortfall is Shown {
   fn text(self) -> Text {
     headline = "It takes at least {@needed} {@name}, but the plan has at most {@planned_max}."
-    explained(headline, @reason().map(demand => "{demand}").join("\n"))
+    explained(headline, in_words(@reason()))
   }
 }
 

@@ -1,8 +1,8 @@
 // Models with relationships that are exact on both sides, which get full answers and short reasons.
 
 import random
-import ../cardinality { Bounds, Model, Planned, Side, analyze, check_plan, populations_for }
-import ../internal/samples { grouped_model, outing, plan_of }
+import ../cardinality { Bounds, Model, Planned, Role, Side, analyze, check_plan, populations_for }
+import ../internal/samples { grouped_model, model_of, outing, plan_of, small }
 
 fn printed(model: Model, rows: [(Str, Bounds)]) -> Text { "{check_plan(model, plan_of(rows))}" }
 
@@ -37,6 +37,70 @@ test "a plan that falls between their multiples is told the next one" {
 
   expect headlines(outing(), plan_of([("Person", records)]), 20)
     == ["It takes at least {needed} Person, but the plan has at most {most}."]
+}
+
+test "a reason goes straight to a multiple, after the limits that force it" {
+  expect printed(outing(), [("Person", :at_least(500)), ("Bus", :at_most(20))]) == """
+    The plan can't be met.
+
+    It takes at least 3300 Bus, but the plan has at most 20.
+      The plan has at least 500 Person.
+      In plays, each Person has exactly 1 Team and each Team has exactly 11 Person, so 1 × Person = 11 × Team.
+      In dines, each Person has exactly 1 Table and each Table has exactly 12 Person, so 1 × Person = 12 × Table.
+      In attends, each Person has exactly 1 Class and each Class has exactly 25 Person, so 1 × Person = 25 × Class.
+      In rides, each Person has exactly 1 Bus and each Bus has exactly 49 Person, so 1 × Person = 49 × Bus.
+      By the limits above, the number of Person is a multiple of 161700, so it takes at least 161700 Person.
+      In rides, each Person has at least 1 Bus and each Bus has at most 49 Person, so it takes at least 3300 Bus.
+    """
+}
+
+test "a program can read a multiple's limits, and they're printed with their roles" {
+  var model = Model(["Person", "Table"])
+  model.relate(
+    "dines",
+    Side { each: "Table", has: :exactly(97), role: Role("guest", "guests") },
+    Side { each: "Person", has: :exactly(89), role: Role("seat", "seats") },
+  )
+
+  verdict = check_plan(model, plan_of([("Person", :exactly(100))]))
+  :cannot_be_met(:too_low(low)) = verdict else panic("100 isn't a multiple of 97")
+  [_, demand] = low.shortfalls[0].reason() else panic("one step follows the plan's")
+  :multiple(multiple) = demand.basis else panic("that step is a multiple")
+  expect (small(multiple.stride), small(demand.records)) == (97, 194)
+  expect multiple.steps.map(
+    step => "{step.relationship} {step.end.name} {step.min} {step.max else 0}"
+  ) == ["dines second 89 97", "dines first 97 89"]
+
+  expect "{demand}" == """
+    In dines, each Person has exactly 89 seats and each Table has exactly 97 guests, so 89 × Person = 97 × Table.
+    By the limits above, the number of Person is a multiple of 97, so it takes at least 194 Person.
+    """
+}
+
+test "a tight cycle of loose limits forces a multiple too" {
+  model = model_of([
+    ("ab", "A", :at_least(10), "B", :at_most(11)),
+    ("ba", "B", :at_least(11), "A", :at_most(10)),
+  ])
+
+  expect printed(model, [("A", :exactly(166))]).ends_with("""
+    The plan has at least 166 A.
+      In ab, each A has at least 10 B and each B has at most 11 A, so 10 × A ≤ 11 × B.
+      In ba, each B has at least 11 A and each A has at most 10 B, so 11 × B ≤ 10 × A.
+      By the limits above, the number of A is a multiple of 11, so it takes at least 176 A.
+    """)
+}
+
+test "a reason that comes back to a multiple only gives its limits once" {
+  model = model_of([
+    ("ab", "A", :exactly(89), "B", :exactly(97)),
+    ("cd", "C", :exactly(59), "D", :exactly(67)),
+    ("ac", "A", :between(10, 11), "C", :exactly(10)),
+  ])
+
+  text = printed(model, [("A", :exactly(200))])
+  expect text.count("is a multiple of 97") >= 2
+  expect text.count("each B has exactly 97 A") == 1
 }
 
 test "a plan with room for two multiples gets the first, and the second as its most" {
@@ -93,7 +157,8 @@ test "99 kinds of group all get short reasons" {
     Planned { name, records: if name == "Person" { :exactly(500) } else { :at_most(100) } }
   })
 
-  found = headlines(model, plan, 30)
+  // The ticket allows 30 lines, but five of the groups are enough to force the multiple.
+  found = headlines(model, plan, 8)
   expect found.size == 100
   expect found[0] == "It takes at least 27720 Person, but the plan has at most 500."
   expect found[1] == "It takes at least 13860 G1, but the plan has at most 100."

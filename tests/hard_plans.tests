@@ -81,17 +81,24 @@ test "a restless pair doesn't keep the search from a shortfall elsewhere in its 
 
 test "a plan with every type planned exactly is always settled, however hard the model" {
   var worked = 0, cut_short = 0
-  for seed in 0..40 {
-    var rng = random.new(seed), model = numbered_types(4)
+  for seed in 0..50 {
+    var rng = random.new(seed), model = numbered_types(5)
     hidden = List.filled_by(4, _ => 2 + rng.below(1_000_000))
     for _ in 0..5 {
       (a, b) = (rng.below(4), rng.below(4))
       link(edit model, a, :between(hidden[b] - rng.below(2), hidden[b]), b, :exactly(hidden[a]))
     }
 
+    // The last few get a nearly tight cycle too, which T0's planned records don't fit.
+    if seed >= 40 {
+      size = 4 * hidden[0] / 5
+      link(edit model, 0, :at_least(size + 1), 4, :at_most(size))
+      link(edit model, 4, :at_least(size - 1), 0, :at_most(size))
+    }
+
     plan = List.filled_by(4, at => {
       Planned { name: "T{at}", records: :exactly(2 * hidden[at] + Int(rng.below(4) == 0)) }
-    })
+    }) + plan_of([("T4", :exactly(2 * hidden[0]))])
 
     match check_plan(model, plan) {
       :works(found) => {

@@ -2,7 +2,7 @@
 // The fewest and the most records come from two separate searches, so each can test the other.
 
 import ../cardinality {
-  Bounds, Model, Planned, Shortfall, Verdict, Workable, analyze, check_plan, populations_for,
+  Bounds, Model, Planned, Shortfall, Step, Verdict, Workable, analyze, check_plan, populations_for,
 }
 import ../internal/samples { everyday_model, random_model, random_plan, small }
 
@@ -59,6 +59,25 @@ test "a type can have its most records but not one more, and any number if it ha
   expect limited >= 200 and unlimited >= 200
 }
 
+// The fewest records of a type for which these steps all come to whole numbers, with none to spare.
+fn smallest_whole(name: Str, steps: [Frozen<Step>], model: Model) -> Int {
+  var count = 1
+  while not all_come_out_whole(name, count, steps, model) { count += 1 }
+  count
+}
+
+fn all_come_out_whole(name: Str, count: Int, steps: [Frozen<Step>], model: Model) -> Bool {
+  var counts = Map.of_pairs([(Text(name), count)])
+  for step in steps {
+    near = model.relationships[step.relationship].side(step.end)
+    far = model.relationships[step.relationship].side(step.end.other())
+    (links, max) = (counts[near.each] * near.has.min(), far.has.max() else return false)
+    if counts.get_or_insert(far.each, links / max) * max != links { return false }
+  }
+
+  true
+}
+
 // Redoes each step's arithmetic from the model's own bounds.
 fn expect_sound(shortfall: Shortfall, model: Model, plan: [Planned]) {
   reason = shortfall.reason()
@@ -68,6 +87,11 @@ fn expect_sound(shortfall: Shortfall, model: Model, plan: [Planned]) {
   for demand in reason[1..] {
     step = match demand.basis {
       :ratio(step) | :partners(step) => step
+      :multiple(multiple) => {
+        count = count.round_up(smallest_whole(name, multiple.steps, model))
+        expect (demand.name, small(demand.records)) == (name, count)
+        continue
+      }
       :planned_minimum => panic("a chain has one planned minimum")
     }
 
@@ -89,7 +113,7 @@ fn expect_sound(shortfall: Shortfall, model: Model, plan: [Planned]) {
 }
 
 test "each shortfall follows from its reason, and raising them all repairs the plan in one go" {
-  var several = 0
+  var several = 0, multiples = 0
   for seed in 0..1500 {
     model = sample_model(seed)
     plan = random_plan(model, seed)
@@ -108,6 +132,7 @@ test "each shortfall follows from its reason, and raising them all repairs the p
     var repaired = copy plan
     for shortfall in low.shortfalls {
       expect_sound(shortfall, model, plan)
+      multiples += shortfall.reason().count(demand => demand.basis is :multiple(_))
       raised = Bounds.between(planned(plan, shortfall.name).min(), small(shortfall.needed))
       repaired = replanned(repaired, shortfall.name, raised)
     }
@@ -117,7 +142,7 @@ test "each shortfall follows from its reason, and raising them all repairs the p
     if names.size > 1 { several += 1 }
   }
 
-  expect several >= 30
+  expect several >= 30 and multiples >= 5
 }
 
 test "a plan's order only decides which empty type is given, and that one has today's reason" {

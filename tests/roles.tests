@@ -2,10 +2,10 @@
 
 import random
 import ../cardinality {
-  Basis, Cause, Chain, Demand, EmptyType, End, Model, Relationship, Report, Role, Side, Step,
-  UnreachableLimit, Verdict, analyze, check_plan, populations_for,
+  Basis, Cause, Chain, Demand, EmptyType, End, Model, Multiple, Relationship, Report, Role, Side,
+  Step, UnreachableLimit, Verdict, analyze, check_plan, populations_for,
 }
-import ../internal/samples { plan_of, random_model, random_plan }
+import ../internal/samples { grouped_model, plan_of, random_model, random_plan }
 
 // There are few of these, so that the two sides of a relationship often have the same.
 const singulars = ["aide", "staff", "T0", "incoming link", "outgoing link"]
@@ -58,6 +58,8 @@ fn bare_demand(demand: Demand) -> Demand {
     :planned_minimum => :planned_minimum
     :ratio(step) => :ratio(bare_step(step))
     :partners(step) => :partners(bare_step(step))
+    :multiple(multiple) =>
+      :multiple(Frozen.of(Multiple { ..multiple.value, steps: multiple.steps.map(bare_step) }))
   }
 
   Demand { ..demand, basis }
@@ -113,7 +115,7 @@ fn role_words(side: Side, count: Str) -> Text? {
 // Rewords by hand a clause that was printed with no roles, such as "T0 has at most 2 T1, so …".
 fn reworded_clause(clause: Str, relationship: Relationship) -> Text {
   words = clause.words().map(word => word.trim_suffix(",").trim_suffix("."))
-  counted = if words[1] == "always" { words[3..] } else { words[4..] }
+  counted = if words[1] == "always" or words[2] == "exactly" { words[3..] } else { words[4..] }
   (count, is_directed) = (counted[0], counted[1] is "outgoing" | "incoming")
   is_first = if is_directed {
     counted[1] == "outgoing"
@@ -182,4 +184,18 @@ test "each side's count is printed with its own role, and nothing else is reword
   for rare in ["(incoming), never", "(outgoing).", "none of them itself", "other than itself"] {
     expect all.contains(rare)
   }
+}
+
+test "a multiple's limits are printed with their own roles too" {
+  var multiples = 0
+  for seed in 0..100 {
+    plain = grouped_model(seed, 6)
+    model = with_roles(plain, seed)
+    plan = plan_of([("T0", :exactly(1))])
+    text = "{check_plan(model, plan)}"
+    expect text == reworded("{check_plan(plain, plan)}", model)
+    multiples += text.count("is a multiple of")
+  }
+
+  expect multiples >= 20
 }
