@@ -7,7 +7,7 @@
 
 import big { Nat }
 import ./network { Arc }
-import ./ratio { ceil_div, floor_div, nat }
+import ./ratio { Ratio, ceil_div, floor_div, nat }
 import ./smallest { Rival }
 
 pub spec fn divides(divisor: Int, number: Int) -> Bool { divisor > 0 and number % divisor == 0 }
@@ -28,46 +28,241 @@ pub fn forced_strides(root: Size, stride: Nat, arcs: [Arc]) -> Map<Size, Nat>? {
 
   least = least_shares(root, stride, arcs)
   greatest = greatest_shares(root, stride, arcs)
-  var strides = Map<Size, Nat>(), common = stride
+  if stride.is_zero() { return none }
+
+  var strides = Map<Size, Nat>(), common = copy stride
   for number, share in least {
+    invariant every each, size in strides {
+      size.value() > 0 and least.get(each) == size and greatest.get(each) == size
+    }
+
+    invariant every rival: Rival {
+      if meets_all(rival, arcs) { divides(stride.value(), rival.count(root) * common.value()) }
+    }
+
     if share.is_zero() or greatest.get(number) != share { continue }
+    prove every rival: Rival {
+      if meets_all(rival, arcs) {
+        divides(stride.value(), rival.count(root) * gcd_of(share.value(), common.value()))
+      }
+    } by {
+      if meets_all(rival, arcs) {
+        exact_share(rival.count(root), stride.value(), rival.count(number), share.value())
+        gcd_keeps_divisor(stride.value(), rival.count(root), share.value(), common.value())
+      }
+    }
+
     strides[number] = share
     common = gcd(share, common)
   }
 
-  if common == nat(1) and strides.get(root) == stride { strides } else { none }
+  if common != nat(1) or strides.get(root) != stride { return none }
+  prove every rival: Rival {
+    every number, share in strides {
+      if meets_all(rival, arcs) { divides(share.value(), rival.count(number)) }
+    }
+  } by {
+    if meets_all(rival, arcs) {
+      exact_share(rival.count(root), stride.value(), rival.count(number), share.value())
+    }
+  }
+
+  strides
+}
+
+// The type has at least its share for each `stride` records of the root.
+spec fn reaches_share(roots: Int, stride: Int, records: Int, share: Int) -> Bool {
+  opaque
+
+  roots * share <= records * stride
+}
+
+spec fn keeps_to_share(roots: Int, stride: Int, records: Int, share: Int) -> Bool {
+  opaque
+
+  roots * share >= records * stride
 }
 
 fn least_shares(root: Size, stride: Nat, arcs: [Arc]) -> Map<Size, Nat> {
-  var shares = Map.of_pairs([(root, stride)])
+  claim every rival: Rival {
+    every number, share in result {
+      if meets_all(rival, arcs) {
+        reaches_share(rival.count(root), stride.value(), rival.count(number), share.value())
+      }
+    }
+  }
+
+  var shares = Map<Size, Nat>()
+  shares[root] = stride
   for arc in arcs {
+    invariant every rival: Rival {
+      every number, each in shares {
+        if meets_all(rival, arcs) {
+          reaches_share(rival.count(root), stride.value(), rival.count(number), each.value())
+        }
+      }
+    }
+
     ratio = arc.ratio else continue
     if shares.has(arc.to) { continue }
     share = shares.get(arc.from) else continue
-    shares[arc.to] = floor_div(share.mul(ratio.numerator), ratio.denominator)
+    next = floor_div(share.mul(ratio.numerator), ratio.denominator)
+    prove every rival: Rival {
+      if meets_all(rival, arcs) {
+        reaches_share(rival.count(root), stride.value(), rival.count(arc.to), next.value())
+      }
+    } by {
+      if meets_all(rival, arcs) {
+        least_share_crosses(
+          rival.count(root),
+          stride.value(),
+          rival.count(arc.from),
+          rival.count(arc.to),
+          share.value(),
+          next.value(),
+          ratio,
+        )
+      }
+    }
+
+    shares[arc.to] = next
   }
 
   shares
 }
 
 fn greatest_shares(root: Size, stride: Nat, arcs: [Arc]) -> Map<Size, Nat> {
-  var shares = Map.of_pairs([(root, stride)])
+  claim every rival: Rival {
+    every number, share in result {
+      if meets_all(rival, arcs) {
+        keeps_to_share(rival.count(root), stride.value(), rival.count(number), share.value())
+      }
+    }
+  }
+
+  var shares = Map<Size, Nat>()
+  shares[root] = stride
   for _, arc in reverse arcs {
+    invariant every rival: Rival {
+      every number, each in shares {
+        if meets_all(rival, arcs) {
+          keeps_to_share(rival.count(root), stride.value(), rival.count(number), each.value())
+        }
+      }
+    }
+
     ratio = arc.ratio else continue
     if shares.has(arc.from) { continue }
     share = shares.get(arc.to) else continue
-    shares[arc.from] = ceil_div(share.mul(ratio.denominator), ratio.numerator)
+    next = ceil_div(share.mul(ratio.denominator), ratio.numerator)
+    prove every rival: Rival {
+      if meets_all(rival, arcs) {
+        keeps_to_share(rival.count(root), stride.value(), rival.count(arc.from), next.value())
+      }
+    } by {
+      if meets_all(rival, arcs) {
+        greatest_share_crosses(
+          rival.count(root),
+          stride.value(),
+          rival.count(arc.from),
+          rival.count(arc.to),
+          share.value(),
+          next.value(),
+          ratio,
+        )
+      }
+    }
+
+    shares[arc.from] = next
   }
 
   shares
 }
 
 // Euclid's algorithm. `Nat.gcd` would do, but nothing is proved of it.
-fn gcd(a: Nat, b: Nat) -> Nat {
-  var larger = a, smaller = b
-  while larger.div_rem(smaller) is some(division) {
-    (larger, smaller) = (smaller, division.remainder)
+fn gcd(take a: Nat, take b: Nat) -> Nat {
+  claim result.value() == gcd_of(old a.value(), old b.value())
+
+  while a.div_rem(b) is some(division) {
+    invariant gcd_of(a.value(), b.value()) == gcd_of(old a.value(), old b.value())
+
+    (a, b) = (b, division.remainder)
   }
 
-  larger
+  a
+}
+
+spec fn gcd_of(a: Int, b: Int) -> Int {
+  decreases max(b, 0)
+
+  if a < 0 or b <= 0 { a } else { gcd_of(b, a % b) }
+}
+
+proof fn gcd_keeps_divisor(divisor: Int, factor: Int, a: Int, b: Int) {
+  require a >= 0, b >= 0, factor >= 0, divides(divisor, factor * a), divides(divisor, factor * b)
+  claim divides(divisor, factor * gcd_of(a, b))
+  decreases b
+
+  if b > 0 {
+    quotient = factor * a / divisor - a / b * (factor * b / divisor)
+    prove factor * (a % b) == quotient * divisor
+    division_is_unique(factor * (a % b), divisor, quotient, 0)
+    gcd_keeps_divisor(divisor, factor, b, a % b)
+  }
+}
+
+proof fn exact_share(roots: Int, stride: Int, records: Int, share: Int) {
+  require roots >= 0, stride > 0, records >= 0, share > 0
+  require reaches_share(roots, stride, records, share),
+    keeps_to_share(roots, stride, records, share)
+  claim divides(stride, roots * share)
+  claim if divides(stride, roots) { divides(share, records) }
+
+  division_is_unique(roots * share, stride, records, 0)
+  if divides(stride, roots) {
+    prove records == roots / stride * share
+    division_is_unique(records, share, roots / stride, 0)
+  }
+}
+
+proof fn least_share_crosses(
+  roots: Int,
+  stride: Int,
+  from: Int,
+  to: Int,
+  share: Int,
+  next: Int,
+  ratio: Ratio,
+) {
+  spec (top, bottom) = (ratio.numerator.value(), ratio.denominator.value())
+
+  require roots >= 0, stride >= 0, bottom > 0, from * top <= to * bottom
+  require reaches_share(roots, stride, from, share), next * bottom <= share * top
+
+  claim reaches_share(roots, stride, to, next)
+
+  mul_monotonic(next * bottom, share * top, roots)
+  mul_monotonic(roots * share, from * stride, top)
+  mul_monotonic(from * top, to * bottom, stride)
+}
+
+proof fn greatest_share_crosses(
+  roots: Int,
+  stride: Int,
+  from: Int,
+  to: Int,
+  share: Int,
+  next: Int,
+  ratio: Ratio,
+) {
+  spec (top, bottom) = (ratio.numerator.value(), ratio.denominator.value())
+
+  require roots >= 0, stride >= 0, top > 0, from * top <= to * bottom
+  require keeps_to_share(roots, stride, to, share), next * top >= share * bottom
+
+  claim keeps_to_share(roots, stride, from, next)
+
+  mul_monotonic(share * bottom, next * top, roots)
+  mul_monotonic(to * stride, roots * share, bottom)
+  mul_monotonic(from * top, to * bottom, stride)
 }
