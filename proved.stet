@@ -11,7 +11,7 @@ import ./internal/demands { Demand, is_chain }
 import ./internal/empty_types { EmptyType }
 import ./internal/largest { Goal, can_have }
 import ./internal/model { Bounds, End, Model, Relationship, Side }
-import ./internal/multiples { Multiple, meets_each }
+import ./internal/multiples { Multiple }
 import ./internal/needs { is_needed, is_self_sufficient }
 import ./internal/plan { Planned, keeps_maximums, reaches_minimums, stand_for }
 import ./internal/populations { Populations, can_share, count_in, satisfy_bounds }
@@ -565,7 +565,6 @@ pub proof fn multiples_hold_of_data(
   claim population(dataset, name) % multiple.stride.value() == 0
 
   plain_data_is_a_rival(model, dataset)
-  prove meets_each(rival_from(dataset, model), multiple.steps, model)
 }
 
 // A side that's saved in either form loads back equal, with or without a role.

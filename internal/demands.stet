@@ -5,7 +5,7 @@ import ./agenda { Agenda }
 import ./balance { Balance }
 import ./chain { Step }
 import ./model { Bounds, Model }
-import ./multiples { Multiple, meets_each }
+import ./multiples { Multiple }
 import ./network { Arc, Network }
 import ./plan { reaches_minimums }
 import ./proportions { divides }
@@ -376,14 +376,17 @@ proof fn demand_is_met(demands: Demands, at: Int, model: Model, bounds: [Bounds]
   decreases at
 
   prove demands.is_sound_at(at, model, bounds)
-  if demand.basis is :ratio(step) | :partners(step) {
+  if demand.basis is not :planned_minimum {
     demand_is_met(demands, demands.trail[at].before, model, bounds, rival)
+  }
+
+  // The rival meets the demand before, and the limits that lead from there to this one.
+  if demand.basis is :ratio(step) | :partners(step) {
     prove step_is_met(step.value, rival.count_of(step.from, model), rival.count_of(step.to, model))
   }
 
   if demand.basis is :multiple(multiple) {
-    demand_is_met(demands, demands.trail[at].before, model, bounds, rival)
-    prove meets_each(rival, multiple.steps, model)
+    prove divides(multiple.stride.value(), rival.count_of(demand.name, model))
   }
 }
 

@@ -25,7 +25,7 @@ internal fn Multiple.limits(self) -> List<Text> {
   sentences
 }
 
-pub spec fn meets_each(rival: Rival, steps: [Frozen<Step>], model: Model) -> Bool {
+spec fn meets_each(rival: Rival, steps: [Frozen<Step>], model: Model) -> Bool {
   every step in steps {
     step_is_met(step.value, rival.count_of(step.from, model), rival.count_of(step.to, model))
   }

@@ -77,6 +77,7 @@ spec fn reaches_share(roots: Int, stride: Int, records: Int, share: Int) -> Bool
   roots * share <= records * stride
 }
 
+// It has at most that.
 spec fn keeps_to_share(roots: Int, stride: Int, records: Int, share: Int) -> Bool {
   opaque
 
@@ -183,11 +184,7 @@ fn greatest_shares(root: Size, stride: Nat, arcs: [Arc]) -> Map<Size, Nat> {
 fn gcd(take a: Nat, take b: Nat) -> Nat {
   claim result.value() == gcd_of(old a.value(), old b.value())
 
-  while a.div_rem(b) is some(division) {
-    invariant gcd_of(a.value(), b.value()) == gcd_of(old a.value(), old b.value())
-
-    (a, b) = (b, division.remainder)
-  }
+  while a.div_rem(b) is some(division) { (a, b) = (b, division.remainder) }
 
   a
 }
@@ -203,12 +200,8 @@ proof fn gcd_keeps_divisor(divisor: Int, factor: Int, a: Int, b: Int) {
   claim divides(divisor, factor * gcd_of(a, b))
   decreases b
 
-  if b > 0 {
-    quotient = factor * a / divisor - a / b * (factor * b / divisor)
-    prove factor * (a % b) == quotient * divisor
-    division_is_unique(factor * (a % b), divisor, quotient, 0)
-    gcd_keeps_divisor(divisor, factor, b, a % b)
-  }
+  // A remainder is `a` less some number of `b`, so the divisor divides `factor` times that too.
+  if b > 0 { gcd_keeps_divisor(divisor, factor, b, a % b) }
 }
 
 proof fn exact_share(roots: Int, stride: Int, records: Int, share: Int) {
@@ -218,11 +211,7 @@ proof fn exact_share(roots: Int, stride: Int, records: Int, share: Int) {
   claim divides(stride, roots * share)
   claim if divides(stride, roots) { divides(share, records) }
 
-  division_is_unique(roots * share, stride, records, 0)
-  if divides(stride, roots) {
-    prove records == roots / stride * share
-    division_is_unique(records, share, roots / stride, 0)
-  }
+  if divides(stride, roots) { prove records == roots / stride * share }
 }
 
 proof fn least_share_crosses(
@@ -240,10 +229,6 @@ proof fn least_share_crosses(
   require reaches_share(roots, stride, from, share), next * bottom <= share * top
 
   claim reaches_share(roots, stride, to, next)
-
-  mul_monotonic(next * bottom, share * top, roots)
-  mul_monotonic(roots * share, from * stride, top)
-  mul_monotonic(from * top, to * bottom, stride)
 }
 
 proof fn greatest_share_crosses(
@@ -261,8 +246,4 @@ proof fn greatest_share_crosses(
   require keeps_to_share(roots, stride, to, share), next * top >= share * bottom
 
   claim keeps_to_share(roots, stride, from, next)
-
-  mul_monotonic(share * bottom, next * top, roots)
-  mul_monotonic(to * stride, roots * share, bottom)
-  mul_monotonic(from * top, to * bottom, stride)
 }
