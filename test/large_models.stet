@@ -297,6 +297,10 @@ fn main() -> u8 {
   measure_plan("doubling, one type planned", doubling(deep), some_records, :too_low)
   measure_plan("dominoes, one type planned", dominoes(deep), some_records, :empty)
 
+  exact = exact_hub(broad)
+  measure_plan("exact hub, one type planned", exact, some_records, :works)
+  measure_plan("exact hub, all exact", exact, plan_each(exact, _ => :exactly(1)), :too_low)
+
   hub = restless_hub(broad)
   in_a_gap = [Planned { name: "T1", records: :between(1, 2_500_000) }]
   measure_plan("restless hub, one type planned", hub, in_a_gap, :works_in_part)
