@@ -1,11 +1,7 @@
 # Notes
 
 ## Open questions
-1. How should a self-relationship read when both of its sides have the same words, such as
-   friend/friends? Roles are meant to replace "outgoing" and "incoming", but "each Person has at least
-   2 friends" wouldn't say which side it is, against rule 11. So in just that case, the role is followed
-   by its direction: "2 friends (outgoing)". If you'd rather have the role alone, rule 11 needs an
-   exception.
+None.
 
 ## Rules that must always hold
 1. If I'm told that a type must be empty, no finite data that obeys my model has a record of it.
@@ -35,9 +31,10 @@
     exactly is always settled.
 18. Roles only change wording. I get the same findings, chains, populations and verdicts with them as
     without.
-19. A model with no roles prints exactly as it did before there were roles.
+19. Roles change nothing in how a model that has none is printed, except that a logged side is quoted.
 20. Sides and relationships that I save load back equal, with or without roles, and so do those that I
     saved before there were roles.
+21. In a model of up to 100 types, relationships that are exact on both sides never cut a search short.
 
 ## Other rules
 - Names are compared exactly, so `Team` and `team` are different types. A relationship may have the
@@ -47,6 +44,8 @@
 - The limits on an empty type's own records aren't listed as unreachable.
 - Types whose populations limit each other both ways get one contradicting cycle between them, which
   may not be the shortest. Repairing it can bring another to light.
+- Unreachable limits share a tight cycle where one that's been found will do, so a limit's cycle may not
+  be its shortest.
 - Suggestions need no repeated link and no link from a record to itself, and "smallest" means among
   such data.
 - There's no option for a longer search for the smallest populations.
@@ -58,6 +57,8 @@
 - Names and roles are printed as they were given. If one has a line break, the next line is indented
   with the reason that it's in.
 - A role is only refused if its singular or its plural has no characters at all, so spaces will do.
+- A refusal goes by the side and not the kind of fault, so an empty role on the first side is given ahead
+  of bad bounds on the second.
 - A role only gets its direction where the other side of its self-relationship would have exactly the
   same words for that count. That includes a role such as "incoming links" opposite a side with no
   role, which is itself printed as usual.
@@ -70,6 +71,9 @@
 - "More may be needed" is printed whenever the search for what the minimums force was cut short, even
   if that was among types with no planned maximum. Each shortfall then has the largest number that
   was found, however long its reason is.
+- A reason goes straight to a multiple once plain steps have taken six without reaching it, and then
+  leaves those out. It gives just enough limits to force the multiple, which may not be the fewest, and
+  doesn't give them again if it comes back to one.
 - A plan that can't be met only counts as such once a chain of steps shows it. Until then it isn't
   settled.
 - A type's most records are only "not known" if the search was cut short for it, or for a type that it
