@@ -98,6 +98,24 @@ test "each mistake is put into words" {
   expect "{mistake}" == words
 }
 
+test "of several faults, a repeated name is given first, then a side's type, and then its bounds" {
+  var model = Model(["Person", "Team"])
+  team = Side { each: "Team", has: :exactly(3) }
+  model.relate("membership", team, Side { each: "Person", has: :exactly(1) })
+
+  bad_crew = Side { each: "Crew", has: :between(3, 2) }
+  bad_team = Side { each: "Team", has: :between(3, 2), role: Role("coach", "") }
+  (name, first, second, words) = each(
+    ("membership", bad_crew, "Person", "the relationship membership is declared twice"),
+    ("trains", bad_crew, "Person", "the record type Crew isn't declared"),
+    ("trains", bad_team, "Crew", "the bounds on each Team are negative or in the wrong order"),
+  )
+
+  expect model.relate(name, first, Side { each: second, has: :any_number }) fails ModelError(
+    mistake
+  ) and "{mistake}" == words
+}
+
 test "a refusal says which side of a self-relationship is at fault" {
   good = Side { each: "Person", has: :any_number }
   reversed = Side { ..good, has: :between(3, 2) }

@@ -103,6 +103,78 @@ test "a reason that comes back to a multiple only gives its limits once" {
   expect text.count("each B has exactly 97 A") == 1
 }
 
+test "a reason that has gone to a multiple once goes straight to the next" {
+  model = model_of([
+    ("ab", "A", :exactly(4), "B", :exactly(5)),
+    ("ac", "A", :exactly(1), "C", :between(7, 8)),
+  ])
+
+  expect printed(model, [("A", :exactly(21))]) == """
+    The plan can't be met.
+
+    It takes at least 30 A, but the plan has at most 21.
+      The plan has at least 21 A.
+      In ab, each A has exactly 4 B and each B has exactly 5 A, so 4 × A = 5 × B.
+      By the limits above, the number of A is a multiple of 5, so it takes at least 25 A.
+      In ac, each A has at least 1 C and each C has at most 8 A, so it takes at least 4 C.
+      In ac, each C has at least 7 A and each A has at most 1 C, so it takes at least 28 A.
+      By the limits above, the number of A is a multiple of 5, so it takes at least 30 A.
+    """
+}
+
+// It takes a multiple of 132 people.
+fn teams_and_tables(more: (Str, Str, Bounds, Str, Bounds)) -> Model {
+  rows: List<(Str, Str, Bounds, Str, Bounds)> = [
+    ("plays", "Team", :exactly(11), "Person", :exactly(1)),
+    ("dines", "Table", :exactly(12), "Person", :exactly(1)),
+    more,
+  ]
+
+  var model = Model(Set.of(["Person", "Team", "Table", Text(more.1)]).keys())
+  for (name, first, first_has, second, second_has) in rows {
+    model.relate(name, Side { each: first, has: first_has }, Side { each: second, has: second_has })
+  }
+
+  model
+}
+
+test "a type that needs a multiple of others has no records until there's room for one" {
+  model = teams_and_tables(("hosts", "Hall", :between(1, 50), "Table", :at_most(1)))
+  suggested = populations_for(model, ["Team"])
+  expect suggested.records.values().map(small) == [132, 12, 11, 0] and suggested.are_smallest
+
+  (people, most) = each(
+    (131, "Person 0, Team 0, Table 0, Hall 0"),
+    (132, "Person 132, Team 12, Table 11, Hall 11"),
+  )
+
+  expect printed(model, [("Person", :at_most(people))]) == """
+    The plan works.
+      Records: Person 0, Team 0, Table 0, Hall 0
+      Links: plays 0, dines 0, hosts 0
+      Most records: {most}
+    """
+}
+
+test "a cycle of exact relationships works if its ratios agree" {
+  model = teams_and_tables(("visits", "Team", :exactly(11), "Table", :exactly(12)))
+  expect "{analyze(model)}" == """
+    These populations work.
+      Records: Person 132, Team 12, Table 11
+      Links: plays 132, dines 132, visits 132
+    """
+}
+
+test "a cycle of exact relationships empties all of its types if its ratios don't" {
+  report = analyze(teams_and_tables(("visits", "Team", :exactly(12), "Table", :exactly(11))))
+  expect report.empty_types.map(empty => empty.name) == ["Person", "Team", "Table"]
+  for empty in report.empty_types {
+    expect "{empty}".ends_with(
+      "That gives 144 × Team ≤ 121 × Team, which only holds if there's no Team."
+    )
+  }
+}
+
 test "a plan with room for two multiples gets the first, and the second as its most" {
   expect printed(outing(), [("Person", :between(1, 400_000))]) == """
     The plan works.

@@ -54,7 +54,7 @@ test "a type's most records are known if a maximum rules it out, however hard it
     .ends_with("\n  Most records: A 0, B 0, D 1")
 }
 
-test "populations that overshoot the plan are brought back within it" {
+test "a plan whose search is cut short still works if the fallback's populations fit it" {
   model = model_of([
     ("ab", "A", :at_least(n + 1), "B", :at_most(n)),
     ("ba", "B", :at_least(n - 1), "A", :at_most(n)),
@@ -65,6 +65,23 @@ test "populations that overshoot the plan are brought back within it" {
   plan = plan_of([("A", :between(2 * n + 1, 3 * n))])
   :works(found) = check_plan(model, plan) else panic("3,000,000 A work")
   expect "{found.populations.records["A"]}" == "3000000" and not found.populations.are_smallest
+}
+
+// The fallback sizes A, B and C in fixed proportions, which gives C more than the plan allows.
+test "populations that overshoot the plan are brought back within it" {
+  model = model_of([
+    ("ab", "A", :at_least(n + 1), "B", :at_most(n)),
+    ("ba", "B", :at_least(n - 1), "A", :at_most(n)),
+    ("bc", "B", :between(3, 9), "C", :between(1, 10)),
+  ])
+
+  expect printed(model, [("A", :between(2 * n + 1, 3 * n)), ("C", :at_most(n))]) == """
+    The plan works.
+      Records: A 3000000, B 3000003, C 1000000
+      Links: ab 3000003000000, ba 2999999999997, bc 9000009
+      Much smaller populations may also work: the search for the smallest was cut short.
+      Most records: A 3000000, B 3000003, C 1000000
+    """
 }
 
 test "a restless pair doesn't keep the search from a shortfall elsewhere in its group" {

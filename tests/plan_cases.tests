@@ -196,3 +196,13 @@ test "a faulty plan is refused, naming the type" {
   expect printed(school(), [("Room", :between(20, 5))]) fails PlanError.invalid_bounds("Room")
   expect printed(school(), [("Room", :at_least(-1))]) fails PlanError.invalid_bounds("Room")
 }
+
+test "each refusal of a plan is put into words" {
+  (rows, words): (List<(Str, Bounds)>, Str) = each(
+    ([("Teams", :at_most(5))], "the record type Teams is planned, but isn't declared"),
+    ([("Team", :at_least(1)), ("Team", :at_least(1))], "the record type Team is planned twice"),
+    ([("Team", :between(5, 2))], "the planned bounds on Team are negative or in the wrong order"),
+  )
+
+  expect printed(teams_of_three(), rows) fails PlanError(mistake) and "{mistake}" == words
+}

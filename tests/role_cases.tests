@@ -32,6 +32,23 @@ test "a side of a self-relationship is printed with its role, or else with its d
     """
 }
 
+test "a role with a line break goes on at its reason's indent" {
+  model = related(
+    "parenthood",
+    side("Person", :at_least(2), "parent/birth\nparents"),
+    side("Person", :at_most(1), "child/children"),
+  )
+
+  expect "{analyze(model)}" == """
+    Person must be empty.
+      In parenthood, each Person has at least 2 birth
+      parents and each Person has at most 1 child, so 2 × Person ≤ 1 × Person.
+      That gives 2 × Person ≤ 1 × Person, which only holds if there's no Person.
+
+    No type can have any records.
+    """
+}
+
 test "headlines have roles too" {
   model = related(
     "reports_to",

@@ -46,6 +46,14 @@ test "relationships that were saved as bytes before there were roles still load"
   expect codec.from_hex(written) is some(raw) and bytes.try_decode<Saved>(raw) == membership(none)
 }
 
+test "relationships that were saved as bytes with a role still load" {
+  written = "81782d624a6d656d6265727368697082257fc09083e63d52b55ce2e046506572736f6ec1a53201"
+    + "83e63d52b55ce2823d1bf0ef476d656d62657273466d656d626572445465616dc10ccb03"
+
+  expect codec.from_hex(written) is some(raw)
+    and bytes.try_decode<Saved>(raw) == membership(Role("member", "members"))
+}
+
 test "a loaded side is checked when it's declared" {
   edited = json.encode(membership(Role("member", "members"))).replace(`"members"`, `""`)
   loaded = json.decode<Saved>(edited).relationships["membership"]
