@@ -1,6 +1,4 @@
-import ./internal/samples { model_of, teams }
-
-fn empty_names(model: Model) -> List<Text> { analyze(model).empty_types.map(empty => empty.name) }
+import ./internal/samples { empty_names, model_of, teams }
 
 test "teams of three can't all be led by their own members" {
   report = analyze(teams(:at_least(3)))

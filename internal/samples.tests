@@ -1,14 +1,15 @@
-// Models for the tests.
+// Models and helpers that the tests share.
 
 import big { Nat }
 import random
-import ./model { Bounds, Model, Side }
-import ./plan { Planned }
+import ../cardinality { Bounds, Model, Planned, Side, analyze, check_plan }
 
-// Builds a model from rows of a relationship's name and its two sides, declaring types as they
-// appear.
-pub fn model_of(rows: [(Str, Str, Bounds, Str, Bounds)]) -> Model {
-  var types = List<Text>()
+// A relationship's name, and then each side's type and bounds.
+pub type Row = (Str, Str, Bounds, Str, Bounds)
+
+// Declares `first_types`, and then the other types as they appear.
+pub fn model_of(rows: [Row], first_types: [Text] = []) -> Model {
+  var types = copy first_types
   for (_, first, _, second, _) in rows {
     types.push_unique(first)
     types.push_unique(second)
@@ -50,25 +51,47 @@ pub fn school() -> Model {
   ])
 }
 
-// Each person is in one group of each kind, so it takes a multiple of 161700 people.
-pub fn outing(more: [(Str, Str, Bounds, Str, Bounds)] = []) -> Model {
-  var model = Model(["Person", "Team", "Table", "Class", "Bus"] + more.map(row => Text(row.1)))
-  groups: List<(Str, Str, Bounds, Str, Bounds)> = [
+// Each person is in one team and at one table, so it takes a multiple of 132 people.
+pub fn teams_and_tables(more: [Row]) -> Model {
+  rows: List<Row> = [
     ("plays", "Team", :exactly(11), "Person", :exactly(1)),
     ("dines", "Table", :exactly(12), "Person", :exactly(1)),
+  ]
+
+  model_of(rows + more, first_types: ["Person"])
+}
+
+// With a class and a bus as well, it takes a multiple of 161700.
+pub fn outing(more: [Row] = []) -> Model {
+  rows: List<Row> = [
     ("attends", "Class", :exactly(25), "Person", :exactly(1)),
     ("rides", "Bus", :exactly(49), "Person", :exactly(1)),
   ]
 
-  for (name, first, first_has, second, second_has) in groups + more {
-    model.relate(name, Side { each: first, has: first_has }, Side { each: second, has: second_has })
-  }
+  teams_and_tables(rows + more)
+}
 
-  model
+// Its ratios multiply to just under 1. The smallest populations, with 20520 records of A, take
+// 5,824 laps to reach.
+pub fn slow_ring() -> Model {
+  model_of([
+    ("r1", "A", :at_least(52), "B", :at_most(73)),
+    ("r2", "B", :at_least(27), "C", :at_most(14)),
+    ("r3", "C", :at_least(17), "D", :at_most(72)),
+    ("r4", "D", :at_least(57), "E", :at_most(32)),
+    ("r5", "E", :at_least(45), "A", :at_most(26)),
+  ])
 }
 
 pub fn plan_of(rows: [(Str, Bounds)]) -> List<Planned> {
   rows.map(((name, records)) => Planned { name, records })
+}
+
+// The verdict on a plan, in words.
+pub fn printed(model: Model, rows: [(Str, Bounds)]) -> Text { "{check_plan(model, plan_of(rows))}" }
+
+pub fn empty_names(model: Model) -> List<Text> {
+  analyze(model).empty_types.map(empty => empty.name)
 }
 
 // Bounds picked blindly make nearly every model impossible. So most of these are picked around
@@ -77,7 +100,7 @@ pub fn random_model(seed: Int, max_types: Int) -> Model {
   var rng = random.new(seed)
   type_count = 1 + rng.below(max_types)
   hidden = List.filled_by(type_count, _ => 1 + rng.below(4))
-  var model = Model(List.filled_by(type_count, number => "T{number}"))
+  var model = numbered_types(type_count)
   for number in 0..rng.below(2 * type_count + 2) {
     first = rng.below(type_count)
     second = rng.below(type_count)
@@ -98,7 +121,7 @@ pub fn everyday_model(seed: Int) -> Model {
   var rng = random.new(seed)
   type_count = 24 + rng.below(49)
   hidden = List.filled_by(type_count, _ => 1 + rng.below(12))
-  var model = Model(List.filled_by(type_count, number => "T{number}"))
+  var model = numbered_types(type_count)
   for number in 0..type_count + rng.below(2 * type_count) {
     first = rng.below(type_count)
     second = (first + rng.below(6)) % type_count

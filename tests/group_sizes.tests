@@ -2,9 +2,9 @@
 
 import random
 import ../cardinality { Bounds, Model, Planned, Role, Side, analyze, check_plan, populations_for }
-import ../internal/samples { grouped_model, model_of, outing, plan_of, small }
-
-fn printed(model: Model, rows: [(Str, Bounds)]) -> Text { "{check_plan(model, plan_of(rows))}" }
+import ../internal/samples {
+  grouped_model, model_of, outing, plan_of, printed, small, teams_and_tables,
+}
 
 // Each shortfall's headline, from a full answer in which no reason is longer than `max_lines`.
 fn headlines(model: Model, plan: [Planned], max_lines: Int) -> List<Text> {
@@ -122,24 +122,8 @@ test "a reason that has gone to a multiple once goes straight to the next" {
     """
 }
 
-// It takes a multiple of 132 people.
-fn teams_and_tables(more: (Str, Str, Bounds, Str, Bounds)) -> Model {
-  rows: List<(Str, Str, Bounds, Str, Bounds)> = [
-    ("plays", "Team", :exactly(11), "Person", :exactly(1)),
-    ("dines", "Table", :exactly(12), "Person", :exactly(1)),
-    more,
-  ]
-
-  var model = Model(Set.of(["Person", "Team", "Table", Text(more.1)]).keys())
-  for (name, first, first_has, second, second_has) in rows {
-    model.relate(name, Side { each: first, has: first_has }, Side { each: second, has: second_has })
-  }
-
-  model
-}
-
 test "a type that needs a multiple of others has no records until there's room for one" {
-  model = teams_and_tables(("hosts", "Hall", :between(1, 50), "Table", :at_most(1)))
+  model = teams_and_tables([("hosts", "Hall", :between(1, 50), "Table", :at_most(1))])
   suggested = populations_for(model, ["Team"])
   expect suggested.records.values().map(small) == [132, 12, 11, 0] and suggested.are_smallest
 
@@ -157,7 +141,7 @@ test "a type that needs a multiple of others has no records until there's room f
 }
 
 test "a cycle of exact relationships works if its ratios agree" {
-  model = teams_and_tables(("visits", "Team", :exactly(11), "Table", :exactly(12)))
+  model = teams_and_tables([("visits", "Team", :exactly(11), "Table", :exactly(12))])
   expect "{analyze(model)}" == """
     These populations work.
       Records: Person 132, Team 12, Table 11
@@ -166,7 +150,7 @@ test "a cycle of exact relationships works if its ratios agree" {
 }
 
 test "a cycle of exact relationships empties all of its types if its ratios don't" {
-  report = analyze(teams_and_tables(("visits", "Team", :exactly(12), "Table", :exactly(11))))
+  report = analyze(teams_and_tables([("visits", "Team", :exactly(12), "Table", :exactly(11))]))
   expect report.empty_types.map(empty => empty.name) == ["Person", "Team", "Table"]
   for empty in report.empty_types {
     expect "{empty}".ends_with(

@@ -2,7 +2,7 @@
 
 import random
 import ../cardinality { Bounds, Model, PlanError, Planned, Side, check_plan }
-import ../internal/samples { link, model_of, numbered_types, plan_of, school }
+import ../internal/samples { link, model_of, numbered_types, plan_of, printed, school }
 
 const n = 1_000_000
 
@@ -15,8 +15,6 @@ fn nearly_tight() -> Model {
     ("bd", "B", :exactly(1), "D", :at_most(n / 2)),
   ])
 }
-
-fn printed(model: Model, rows: [(Str, Bounds)]) -> Text { "{check_plan(model, plan_of(rows))}" }
 
 test "a search that's cut short after passing a maximum gives what it found, and says so" {
   verdict = check_plan(nearly_tight(), plan_of([("A", :between(2 * n + 1, 2 * n + 1000))]))

@@ -5,7 +5,7 @@
 // spare links. Whether the types can still have records is then a question whose answer is proved.
 
 import ../cardinality { End, Limit, Model, Side, analyze }
-import ../internal/samples { everyday_model, random_model }
+import ../internal/samples { empty_names, everyday_model, random_model }
 
 // One spare link in this many is less room than any cycle in these models has, if it has some.
 const scale = 1_000_000
@@ -38,8 +38,6 @@ fn with_room_at(model: Model, places: [Place]) -> Model {
 
   demanding
 }
-
-fn empty_names(model: Model) -> List<Text> { analyze(model).empty_types.map(empty => empty.name) }
 
 fn reported_places(model: Model) -> List<Place> {
   analyze(model).unreachable_limits.map(found => {

@@ -1,9 +1,7 @@
 // Plans whose answers were worked out by hand, word for word.
 
 import ../cardinality { Bounds, Model, PlanError, Side, check_plan }
-import ../internal/samples { model_of, plan_of, school, small }
-
-fn printed(model: Model, rows: [(Str, Bounds)]) -> Text { "{check_plan(model, plan_of(rows))}" }
+import ../internal/samples { model_of, plan_of, printed, school, slow_ring, small }
 
 test "a plan that works gets the smallest populations, and each type's most records" {
   expect printed(school(), [
@@ -163,17 +161,6 @@ test "the first empty type in the plan is given, ahead of any maximum that's too
   expect printed(model, low + [("Badge", :exactly(1)), ("Person", :exactly(1))]).starts_with(
     "The plan can't be met.\n\nBadge must be empty, because Person must be.\n  In holder"
   )
-}
-
-// Its ratios multiply to just under 1, and the smallest populations take 5,824 laps to reach.
-fn slow_ring() -> Model {
-  model_of([
-    ("r1", "A", :at_least(52), "B", :at_most(73)),
-    ("r2", "B", :at_least(27), "C", :at_most(14)),
-    ("r3", "C", :at_least(17), "D", :at_most(72)),
-    ("r4", "D", :at_least(57), "E", :at_most(32)),
-    ("r5", "E", :at_least(45), "A", :at_most(26)),
-  ])
 }
 
 test "populations that are slow to find are never taken for impossible" {

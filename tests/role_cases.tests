@@ -1,7 +1,7 @@
 // Models with roles, whose findings and verdicts were worked out by hand, word for word.
 
 import ../cardinality { Bounds, Model, Role, Side, Step, analyze, check_plan }
-import ../internal/samples { plan_of }
+import ../internal/samples { printed }
 
 // A role is written as "parent/parents", and a side has none if it's left out.
 fn side(type_name: Str, has: Bounds, role: Str = "") -> Side {
@@ -128,8 +128,6 @@ test "a step that's printed by itself has its roles just as they were given" {
     == `In seating, each Hall has at least 1000  {Plätze}, "frei" and each Seat has at most 1 HALL , `
       + "so 1000 × Hall ≤ 1 × Seat."
 }
-
-fn printed(model: Model, rows: [(Str, Bounds)]) -> Text { "{check_plan(model, plan_of(rows))}" }
 
 test "partners of a record's own type are worded by whether their side has a role" {
   (role, partners) = each(

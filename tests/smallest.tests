@@ -61,7 +61,7 @@ test "a few types get the smallest populations, even if those are in the thousan
 
 test "so do 200 types that hand a demand from one to the next, in either order" {
   is_forward = each(true, false)
-  var model = Model(List.filled_by(200, number => "T{number}"))
+  var model = numbered_types(200)
   for number in 1..200 {
     (from, to) = if is_forward { (number - 1, number) } else { (number, number - 1) }
     model.relate(

@@ -1,5 +1,5 @@
 import ../cardinality { Bounds, Model, Populations, analyze, populations_for }
-import ../internal/samples { link, model_of, random_model, teams }
+import ../internal/samples { link, model_of, random_model, slow_ring, teams }
 
 test "a contradiction is written once, under the types on it" {
   expect "{analyze(teams(:at_least(3)))}" == """
@@ -241,19 +241,8 @@ test "so does the side that allows no links" {
     """
 }
 
-// The cycle's ratios multiply to almost exactly 1. It can be met with 20520 records of A.
-fn nearly_tight_ring() -> Model {
-  model_of([
-    ("r1", "A", :at_least(52), "B", :at_most(73)),
-    ("r2", "B", :at_least(27), "C", :at_most(14)),
-    ("r3", "C", :at_least(17), "D", :at_most(72)),
-    ("r4", "D", :at_least(57), "E", :at_most(32)),
-    ("r5", "E", :at_least(45), "A", :at_most(26)),
-  ])
-}
-
 test "a report warns that its populations may be far too large" {
-  report = analyze(nearly_tight_ring())
+  report = analyze(slow_ring())
   expect not report.populations.are_smallest
   expect "{report}" == """
     These populations work.
@@ -264,7 +253,7 @@ test "a report warns that its populations may be far too large" {
 }
 
 test "populations that are printed by themselves carry the warning too" {
-  expect "{populations_for(nearly_tight_ring(), ["A"])}" == """
+  expect "{populations_for(slow_ring(), ["A"])}" == """
     Records: A 1310715, B 933660, C 1800630, D 425152, E 757302
     Links: r1 68157180, r2 25208820, r3 30610710, r4 24233664, r5 34078590
     Much smaller populations may also work: the search for the smallest was cut short.
