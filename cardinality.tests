@@ -1,4 +1,5 @@
 import ./internal/samples { empty_names, model_of, teams }
+import ./tests/builders { nearly_tight }
 
 test "teams of three can't all be led by their own members" {
   report = analyze(teams(:at_least(3)))
@@ -216,12 +217,12 @@ test "huge exact ratios go straight to the smallest multiple of their proportion
 
 test "a nearly tight cycle that would take too long to settle gets a multiple of its weights" {
   n = 1_000_000
-  model = model_of([
-    ("there", "A", :at_least(n + 1), "B", :at_most(n)),
-    ("back", "B", :at_least(n - 1), "A", :at_most(n)),
-    ("needed", "Z", :at_least(2 * n + 1), "A", :any_number),
-    ("needs", "B", :exactly(2), "D", :at_most(1)),
-  ])
+  model = model_of(
+    nearly_tight(n) + [
+      ("needed", "Z", :at_least(2 * n + 1), "A", :any_number),
+      ("needs", "B", :exactly(2), "D", :at_most(1)),
+    ]
+  )
 
   suggested = analyze(model).populations
   expect not suggested.are_smallest

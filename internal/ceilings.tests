@@ -1,5 +1,6 @@
 import ./plan { bounds_by_number }
 import ./samples { model_of, plan_of, school }
+import ../tests/builders { Row, nearly_tight }
 
 // The models here have no empty types and the plans have no minimums, so having no records fits.
 fn most_of(model: Model, rows: [(Str, Bounds)]) -> Text {
@@ -42,13 +43,9 @@ test "huge exact ratios go straight to the last multiple that fits" {
 }
 
 test "a search that's cut short leaves its own types unknown, and those that need them" {
-  model = model_of([
-    ("needed", "Z", :at_least(1), "A", :any_number),
-    ("ab", "A", :at_least(1_000_001), "B", :at_most(1_000_000)),
-    ("ba", "B", :at_least(999_999), "A", :at_most(1_000_000)),
-    ("needs", "B", :at_least(1), "D", :any_number),
-  ])
-
+  before: List<Row> = [("needed", "Z", :at_least(1), "A", :any_number)]
+  after: List<Row> = [("needs", "B", :at_least(1), "D", :any_number)]
+  model = model_of(before + nearly_tight(1_000_000) + after)
   expect most_of(model, [("A", :at_most(2_500_000)), ("D", :at_most(7))])
     == "not known, not known, not known, 7"
 }

@@ -3,9 +3,7 @@
 import big { Nat }
 import random
 import ../cardinality { Bounds, Model, Planned, Side, analyze, check_plan }
-
-// A relationship's name, and then each side's type and bounds.
-pub type Row = (Str, Str, Bounds, Str, Bounds)
+import ../tests/builders { Row, link, numbered_types }
 
 // Declares `first_types`, and then the other types as they appear.
 pub fn model_of(rows: [Row], first_types: [Text] = []) -> Model {
@@ -21,17 +19,6 @@ pub fn model_of(rows: [Row], first_types: [Text] = []) -> Model {
   }
 
   model
-}
-
-pub fn numbered_types(count: Int) -> Model { Model(List.filled_by(count, number => "T{number}")) }
-
-// Relates two of the types that `numbered_types` declared.
-pub fn link(edit model: Model, first: Int, first_has: Bounds, second: Int, second_has: Bounds) {
-  model.relate(
-    "r{model.relationships.size}",
-    Side { each: "T{first}", has: first_has },
-    Side { each: "T{second}", has: second_has },
-  )
 }
 
 // The model in SPEC.md, whose teams have at least 3 members.

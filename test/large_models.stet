@@ -8,16 +8,7 @@ import cardinality {
   Bounds, Model, Planned, Role, Side, Verdict, analyze, check_plan, populations_for,
 }
 import random
-
-fn numbered_types(count: Int) -> Model { Model(List.filled_by(count, number => "T{number}")) }
-
-fn link(edit model: Model, first: Int, first_has: Bounds, second: Int, second_has: Bounds) {
-  model.relate(
-    "r{model.relationships.size}",
-    Side { each: "T{first}", has: first_has },
-    Side { each: "T{second}", has: second_has },
-  )
-}
+import ../tests/builders { link, link_nearly_tight, numbered_types }
 
 // Three relationships for each type, between random types, all of which some hidden sizes satisfy.
 fn tangle(count: Int, slack: Int) -> Model {
@@ -74,8 +65,7 @@ fn exact_hub(count: Int) -> Model {
 // The hub is on a nearly tight cycle, which is slow to size.
 fn restless_hub(count: Int) -> Model {
   var model = numbered_types(count)
-  link(edit model, 0, :at_least(1_000_001), 1, :at_most(1_000_000))
-  link(edit model, 1, :at_least(999_999), 0, :at_most(1_000_000))
+  link_nearly_tight(edit model, 0, 1, 1_000_000)
   link(edit model, 2, :at_least(2_000_001), 0, :any_number)
   with_spokes(model)
 }

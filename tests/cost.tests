@@ -4,7 +4,7 @@
 import random
 import sim
 import ../cardinality { Bounds, Model, analyze }
-import ../internal/samples { link, numbered_types }
+import ./builders { link, link_nearly_tight, numbered_types }
 
 // How three types limit each other. Whole numbers for the last two take very many steps to reach.
 type Core = loose | exact | nearly_tight
@@ -20,8 +20,7 @@ fn wide_model(core: Core, hub_count: Int, spoke_has: Bounds, width: Int) -> Mode
       link(edit model, 0, :exactly(n + 37), 2, :exactly(n + 39))
     }
     :nearly_tight => {
-      link(edit model, 0, :at_least(n + 1), 1, :at_most(n))
-      link(edit model, 1, :at_least(n - 1), 0, :at_most(n))
+      link_nearly_tight(edit model, 0, 1, n)
       link(edit model, 2, :at_least(n + 1), 0, :any_number)
     }
   }

@@ -2,22 +2,18 @@
 
 import random
 import ../cardinality { Bounds, Model, PlanError, Planned, Side, check_plan }
-import ../internal/samples { link, model_of, numbered_types, plan_of, printed, school }
+import ../internal/samples { model_of, plan_of, printed, school }
+import ./builders { link, link_nearly_tight, nearly_tight, numbered_types }
 
 const n = 1_000_000
 
-// The cycle's ratios multiply to almost 1. It only works with between k × (n - 1) and k × n records
-// of A, for some k, and a search crosses the gaps between those one record at a time.
-fn nearly_tight() -> Model {
-  model_of([
-    ("ab", "A", :at_least(n + 1), "B", :at_most(n)),
-    ("ba", "B", :at_least(n - 1), "A", :at_most(n)),
-    ("bd", "B", :exactly(1), "D", :at_most(n / 2)),
-  ])
+// The cycle's B also needs a D for each half million of its records.
+fn hard_model() -> Model {
+  model_of(nearly_tight(n) + [("bd", "B", :exactly(1), "D", :at_most(n / 2))])
 }
 
 test "a search that's cut short after passing a maximum gives what it found, and says so" {
-  verdict = check_plan(nearly_tight(), plan_of([("A", :between(2 * n + 1, 2 * n + 1000))]))
+  verdict = check_plan(hard_model(), plan_of([("A", :between(2 * n + 1, 2 * n + 1000))]))
   :cannot_be_met(:too_low(low)) = verdict else panic("the maximum is soon passed")
   expect low.is_cut_short and low.shortfalls.size == 1
   expect "{verdict}"
@@ -26,13 +22,12 @@ test "a search that's cut short after passing a maximum gives what it found, and
 }
 
 test "a search that's cut short with no reason and nothing that fits isn't settled" {
-  expect printed(nearly_tight(), [("A", :between(2 * n + 1, 5 * n / 2))])
+  expect printed(hard_model(), [("A", :between(2 * n + 1, 5 * n / 2))])
     == "The plan isn't settled: the search was cut short."
 }
 
 test "populations that may not be the smallest are warned of, right after their links" {
-  lines =
-    printed(nearly_tight(), [("A", :between(2 * n + 1, 3 * n))]).lines().map(line => Text(line))
+  lines = printed(hard_model(), [("A", :between(2 * n + 1, 3 * n))]).lines().map(line => Text(line))
   expect lines[0] == "The plan works."
   expect lines[1].starts_with("  Records: A 3000000, ")
   expect lines[2].starts_with("  Links: ")
@@ -43,22 +38,20 @@ test "populations that may not be the smallest are warned of, right after their 
 }
 
 test "most records that weren't found aren't guessed, and the others are still given" {
-  expect printed(nearly_tight(), [("A", :between(1, 5 * n / 2))])
+  expect printed(hard_model(), [("A", :between(1, 5 * n / 2))])
     .ends_with("\n  Most records: A not known, B not known, D no limit")
 }
 
 test "a type's most records are known if a maximum rules it out, however hard its ratios are" {
-  expect printed(nearly_tight(), [("A", :at_most(5 * n / 2)), ("D", :exactly(1))])
+  expect printed(hard_model(), [("A", :at_most(5 * n / 2)), ("D", :exactly(1))])
     .ends_with("\n  Most records: A 0, B 0, D 1")
 }
 
 test "a plan whose search is cut short still works if the fallback's populations fit it" {
-  model = model_of([
-    ("ab", "A", :at_least(n + 1), "B", :at_most(n)),
-    ("ba", "B", :at_least(n - 1), "A", :at_most(n)),
-    ("ac", "A", :exactly(1), "C", :at_most(7)),
-    ("ca", "C", :at_least(1), "A", :at_most(1)),
-  ])
+  model = model_of(
+    nearly_tight(n)
+      + [("ac", "A", :exactly(1), "C", :at_most(7)), ("ca", "C", :at_least(1), "A", :at_most(1))]
+  )
 
   plan = plan_of([("A", :between(2 * n + 1, 3 * n))])
   :works(found) = check_plan(model, plan) else panic("3,000,000 A work")
@@ -67,12 +60,7 @@ test "a plan whose search is cut short still works if the fallback's populations
 
 // The fallback sizes A, B and C in fixed proportions, which gives C more than the plan allows.
 test "populations that overshoot the plan are brought back within it" {
-  model = model_of([
-    ("ab", "A", :at_least(n + 1), "B", :at_most(n)),
-    ("ba", "B", :at_least(n - 1), "A", :at_most(n)),
-    ("bc", "B", :between(3, 9), "C", :between(1, 10)),
-  ])
-
+  model = model_of(nearly_tight(n) + [("bc", "B", :between(3, 9), "C", :between(1, 10))])
   expect printed(model, [("A", :between(2 * n + 1, 3 * n)), ("C", :at_most(n))]) == """
     The plan works.
       Records: A 3000000, B 3000003, C 1000000
@@ -83,12 +71,12 @@ test "populations that overshoot the plan are brought back within it" {
 }
 
 test "a restless pair doesn't keep the search from a shortfall elsewhere in its group" {
-  model = model_of([
-    ("ab", "A", :at_least(n + 1), "B", :at_most(n)),
-    ("ba", "B", :at_least(n - 1), "A", :at_most(n)),
-    ("bd", "B", :between(1, 9), "D", :between(1, 9)),
-    ("de", "D", :between(1, 9), "E", :between(1, 9)),
-  ])
+  model = model_of(
+    nearly_tight(n) + [
+      ("bd", "B", :between(1, 9), "D", :between(1, 9)),
+      ("de", "D", :between(1, 9), "E", :between(1, 9)),
+    ]
+  )
 
   expect printed(model, [("A", :at_least(2 * n + 1)), ("E", :at_most(1000))])
     .contains(" E, but the plan has at most 1000.")
@@ -105,11 +93,7 @@ test "a plan with every type planned exactly is always settled, however hard the
     }
 
     // The last few get a nearly tight cycle too, which T0's planned records don't fit.
-    if seed >= 40 {
-      size = 4 * hidden[0] / 5
-      link(edit model, 0, :at_least(size + 1), 4, :at_most(size))
-      link(edit model, 4, :at_least(size - 1), 0, :at_most(size))
-    }
+    if seed >= 40 { link_nearly_tight(edit model, 0, 4, 4 * hidden[0] / 5) }
 
     plan = List.filled_by(4, at => {
       Planned { name: "T{at}", records: :exactly(2 * hidden[at] + Int(rng.below(4) == 0)) }

@@ -3,7 +3,7 @@
 
 import random
 import ../cardinality { Bounds, Model, Side, analyze }
-import ../internal/samples { link }
+import ./builders { link_nearly_tight }
 
 type Kind = a | b | c
 
@@ -42,11 +42,7 @@ test "huge ratios that are exact, or a hair from it, get populations" {
     }
 
     // The last few get a nearly tight cycle too.
-    if seed >= 60 {
-      n = 300 * hidden[0]
-      link(edit model, 0, :at_least(n + 1), 5, :at_most(n))
-      link(edit model, 5, :at_least(n - 1), 0, :at_most(n))
-    }
+    if seed >= 60 { link_nearly_tight(edit model, 0, 5, 300 * hidden[0]) }
 
     report = analyze(model)
     expect report.is_satisfiable()

@@ -3,7 +3,8 @@
 
 import random
 import ../cardinality { Bounds, End, Model, Populations, Side, analyze, populations_for }
-import ../internal/samples { everyday_model, link, model_of, numbered_types, small }
+import ../internal/samples { everyday_model, model_of, small }
+import ./builders { Row, link, nearly_tight, numbered_types }
 
 // Adds one record at a time wherever a limit is unmet. It only ends if the wanted types are
 // possible.
@@ -79,15 +80,17 @@ test "so do 200 types that hand a demand from one to the next, in either order" 
 }
 
 test "one group that falls back spoils the claim to be smallest, whatever comes before or after" {
-  model = model_of([
+  before: List<Row> = [
     ("before", "Y", :exactly(1), "Z", :exactly(1)),
     ("needed", "Z", :at_least(2_000_001), "A", :any_number),
-    ("ab", "A", :at_least(1_000_001), "B", :at_most(1_000_000)),
-    ("ba", "B", :at_least(999_999), "A", :at_most(1_000_000)),
+  ]
+
+  after: List<Row> = [
     ("needs", "B", :exactly(1), "D", :at_most(1)),
     ("after", "D", :exactly(1), "E", :exactly(1)),
-  ])
+  ]
 
+  model = model_of(before + nearly_tight(1_000_000) + after)
   expect not analyze(model).populations.are_smallest
   expect not populations_for(model, ["Y"]).are_smallest
   expect populations_for(model, ["D"]).are_smallest

@@ -1,5 +1,6 @@
 import ../cardinality { Bounds, Model, Populations, analyze, populations_for }
-import ../internal/samples { link, model_of, random_model, slow_ring, teams }
+import ../internal/samples { model_of, random_model, slow_ring, teams }
+import ./builders { link, link_nearly_tight }
 
 test "a contradiction is written once, under the types on it" {
   expect "{analyze(teams(:at_least(3)))}" == """
@@ -283,8 +284,7 @@ test "printed populations carry the warning just when they aren't known to be th
     // This cycle is slow to size, so it cuts the search short unless it's empty.
     var model = random_model(seed, 8)
     if seed % 2 == 0 and model.types.size >= 3 {
-      link(edit model, 0, :at_least(1_000_001), 1, :at_most(1_000_000))
-      link(edit model, 1, :at_least(999_999), 0, :at_most(1_000_000))
+      link_nearly_tight(edit model, 0, 1, 1_000_000)
       link(edit model, 2, :at_least(2_000_001), 0, :any_number)
     }
 
