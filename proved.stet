@@ -21,7 +21,7 @@ import ./internal/smallest { Rival, are_fewest_links, has_fewest_records, least_
 import ./internal/unreachable_limits { UnreachableLimit }
 import ./internal/verdict { LowMaximums, heeds_empty_types, is_most, suit_plan }
 
-part internal/dealing, internal/lemmas, internal/plan_lemmas, internal/rivals
+part internal/dealing, internal/lemmas, internal/plan_lemmas, internal/rival_lemmas
 
 // A type's records are numbered from 0, and a link joins one record from each side.
 pub spec data Link { first: Int, second: Int }

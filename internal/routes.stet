@@ -12,8 +12,8 @@ pub fn Routes.new(node_count: Size, take edges: List<(Int, Int)>) -> Routes {
   places = List.filled(node_count, u32(0))
   Routes {
     edges,
-    behind: Front { network: forward.reversed(), is_backward: true, places },
-    ahead: Front { network: forward, is_backward: false, places },
+    behind: Front { adjacency: forward.reversed(), is_backward: true, places },
+    ahead: Front { adjacency: forward, is_backward: false, places },
   }
 }
 
@@ -55,7 +55,7 @@ data Reached { node: u32, edge: u32 }
 
 // The nodes within some distance of one end, in the order that they were reached.
 type Front {
-  network: graph.Network,
+  adjacency: graph.Network,
   is_backward: Bool,
   reached: List<Reached> = [],
   // Each node's place in `reached`. Clearing these would cost more than a search, so one only
@@ -76,7 +76,7 @@ fn Front.restart(edit self, end: Size) {
 fn Front.add(edit self, reached: Reached) {
   @places[reached.node] = u32(@reached.size)
   @reached.push(reached)
-  @cost += @network.successors(reached.node).size
+  @cost += @adjacency.successors(reached.node).size
 }
 
 fn Front.place_of(self, node: Size) -> Size? {
@@ -93,8 +93,8 @@ fn Front.advance(edit self) {
   @cost = 0
   for place in old_rim..@rim {
     from = @reached[place].node
-    for at in 0..@network.successors(from).size {
-      (node, edge) = (@network.successors(from)[at], @network.out_edges(from)[at])
+    for at in 0..@adjacency.successors(from).size {
+      (node, edge) = (@adjacency.successors(from)[at], @adjacency.out_edges(from)[at])
       if @place_of(node) is not some(known) {
         @add(Reached { node, edge })
       } else if @is_backward and known >= @rim {

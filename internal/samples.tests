@@ -125,7 +125,7 @@ pub fn everyday_model(seed: Int) -> Model {
 
 // A satisfiable model in which most types are in an exact ratio to an earlier one, in anything from
 // a star to a chain. Its other relationships leave at least a quarter to spare, and close cycles.
-pub fn grouped_model(seed: Int, max_types: Int) -> Model {
+pub fn exact_ratio_model(seed: Int, max_types: Int) -> Model {
   var rng = random.new(seed)
   type_count = 2 + rng.below(max_types - 1)
   (reach, exact_share) = (1 + rng.below(type_count), 5 + rng.below(6))

@@ -70,7 +70,7 @@ pub fn Strides.explain(self, network: Network, balance: Balance, type_number: Si
     if smaller != common { useful.push((u32(member), replace(edit common, smaller))) }
   }
 
-  // Later ones may leave an earlier one nothing to do, as groups of 12 do to groups of 2.
+  // Later ones may leave an earlier one nothing to do, as tables of 12 people do to pairs.
   var stops = List<u32>(), common_later = copy stride
   for _, (member, common_earlier) in reverse useful {
     if common_earlier.gcd(common_later) == nat(1) { continue }

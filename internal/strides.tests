@@ -7,7 +7,7 @@ fn strides_in(model: Model) -> List<Int> {
   List.filled_by(model.types.size, number => small(strides.sizes.get(number) else nat(1)))
 }
 
-test "groups of groups add to a stride, and a loose relationship doesn't" {
+test "an exact ratio to a further type adds to a stride, and a loose relationship doesn't" {
   expect strides_in(outing()) == [161_700, 14_700, 13_475, 6468, 3300]
   expect strides_in(outing([
     ("competes", "League", :exactly(8), "Team", :exactly(1)),

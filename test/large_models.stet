@@ -173,7 +173,7 @@ fn measure(shape: Str, model: Model, empty: Int, unreachable: Int?, may_fall_bac
   }
 }
 
-// The owner gave this shape a limit of its own, for 40,000 types.
+// This shape has a tighter limit than the others: 40,000 types have to take at most 10 seconds.
 fn measure_knit() {
   model = knit(40_000)
   start = Clock.monotonic()

@@ -6,7 +6,8 @@ import sim
 import ../cardinality { Bounds, Model, analyze }
 import ./builders { link, link_nearly_tight, numbered_types }
 
-// How three types limit each other. Whole numbers for the last two take very many steps to reach.
+// How three types limit each other. The exact core goes straight to a huge multiple, and the nearly
+// tight one keeps its search busy until that's cut short.
 type Core = loose | exact | nearly_tight
 
 // A core, and `width` more types, each tied to one of the first `hub_count` by `spoke_has`.

@@ -145,7 +145,7 @@ test "each shortfall follows from its reason, and raising them all repairs the p
   expect several >= 30 and multiples >= 5
 }
 
-test "a plan's order only decides which empty type is given, and that one has today's reason" {
+test "a plan's order only decides which empty type is given, with the reason that a report gives" {
   var empties = 0
   for seed in 0..600 {
     model = sample_model(seed)

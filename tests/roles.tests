@@ -5,7 +5,7 @@ import ../cardinality {
   Basis, Cause, Chain, Demand, EmptyType, End, Model, Multiple, Relationship, Report, Role, Side,
   Step, UnreachableLimit, Verdict, analyze, check_plan, populations_for,
 }
-import ../internal/samples { grouped_model, plan_of, random_model, random_plan }
+import ../internal/samples { exact_ratio_model, plan_of, random_model, random_plan }
 
 // There are few of these, so that the two sides of a relationship often have the same.
 const singulars = ["aide", "staff", "T0", "incoming link", "outgoing link"]
@@ -189,7 +189,7 @@ test "each side's count is printed with its own role, and nothing else is reword
 test "a multiple's limits are printed with their own roles too" {
   var multiples = 0
   for seed in 0..100 {
-    plain = grouped_model(seed, 6)
+    plain = exact_ratio_model(seed, 6)
     model = with_roles(plain, seed)
     plan = plan_of([("T0", :exactly(1))])
     text = "{check_plan(model, plan)}"

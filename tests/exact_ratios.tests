@@ -3,7 +3,7 @@
 import random
 import ../cardinality { Bounds, Model, Planned, Role, Side, analyze, check_plan, populations_for }
 import ../internal/samples {
-  grouped_model, model_of, outing, plan_of, printed, small, teams_and_tables,
+  exact_ratio_model, model_of, outing, plan_of, printed, small, teams_and_tables,
 }
 
 // Each shortfall's headline, from a full answer in which no reason is longer than `max_lines`.
@@ -18,7 +18,7 @@ fn headlines(model: Model, plan: [Planned], max_lines: Int) -> List<Text> {
   })
 }
 
-test "a few exact group sizes get the smallest populations, with no warning" {
+test "a few exact ratios get the smallest populations, with no warning" {
   expect "{analyze(outing())}" == """
     These populations work.
       Records: Person 161700, Team 14700, Table 13475, Class 6468, Bus 3300
@@ -168,7 +168,7 @@ test "a plan with room for two multiples gets the first, and the second as its m
     """
 }
 
-test "groups of groups and loose relationships get full answers too" {
+test "leagues of teams and loose relationships get full answers too" {
   model = outing([
     ("competes", "League", :exactly(8), "Team", :exactly(1)),
     ("parks", "Depot", :between(1, 40), "Bus", :exactly(1)),
@@ -185,8 +185,8 @@ test "groups of groups and loose relationships get full answers too" {
     == ["It takes at least 165 Depot, but the plan has at most 100."]
 }
 
-// Each person is in one of each of 99 groups, whose sizes go round from 2 to 12.
-fn many_groups() -> Model {
+// Each person is in one club of each of 99 kinds, whose sizes go round from 2 to 12.
+fn many_clubs() -> Model {
   var model = Model(List.filled_by(100, at => if at == 0 { "Person" } else { "G{at}" }))
   for at in 1..100 {
     model.relate(
@@ -199,21 +199,21 @@ fn many_groups() -> Model {
   model
 }
 
-test "99 kinds of group all get their most records" {
-  text = printed(many_groups(), [("Person", :between(1, 1_000_000))])
+test "99 kinds of club all get their most records" {
+  text = printed(many_clubs(), [("Person", :between(1, 1_000_000))])
   expect text.starts_with("The plan works.\n  Records: Person 27720, ")
   expect text.contains("\n  Most records: Person 997920, G1 498960, ")
   expect text.contains(", G11 83160, ")
   expect not text.contains("not known") and not text.contains("cut short")
 }
 
-test "99 kinds of group all get short reasons" {
-  model = many_groups()
+test "99 kinds of club all get short reasons" {
+  model = many_clubs()
   plan = model.types.map(name => {
     Planned { name, records: if name == "Person" { :exactly(500) } else { :at_most(100) } }
   })
 
-  // The ticket allows 30 lines, but five of the groups are enough to force the multiple.
+  // Five kinds of club are enough to force the multiple, and three more lines go around those.
   found = headlines(model, plan, 8)
   expect found.size == 100
   expect found[0] == "It takes at least 27720 Person, but the plan has at most 500."
@@ -225,7 +225,7 @@ test "99 kinds of group all get short reasons" {
 
 test "no model of exact and ordinary loose relationships cuts its sizing short" {
   for seed in 0..150 {
-    model = grouped_model(seed, if seed < 100 { 12 } else { 100 })
+    model = exact_ratio_model(seed, if seed < 100 { 12 } else { 100 })
     report = analyze(model)
     expect report.is_satisfiable() and report.populations.are_smallest
     expect populations_for(model, [model.types.key_at(seed % model.types.size)]).are_smallest
@@ -245,7 +245,7 @@ fn wide_plan(model: Model, seed: Int) -> List<Planned> {
 test "every plan for such a model gets a full answer, with at most a few lines for each type" {
   var worked = 0, too_low = 0
   for seed in 0..300 {
-    model = grouped_model(seed, if seed < 200 { 12 } else { 100 })
+    model = exact_ratio_model(seed, if seed < 200 { 12 } else { 100 })
     plan = wide_plan(model, seed)
     if check_plan(model, plan) is :works(found) {
       expect found.populations.are_smallest
