@@ -16,8 +16,9 @@ import ./internal/needs { is_needed, is_self_sufficient }
 import ./internal/plan { Planned, keeps_maximums, reaches_minimums, stand_for }
 import ./internal/populations { Populations, can_share, count_in, satisfy_bounds }
 import ./internal/proportions { divides }
+import ./internal/rivals { Rival, step_is_met }
 import ./internal/shortfalls { Shortfall, shortfall_is_explained, shortfall_is_needed }
-import ./internal/smallest { Rival, are_fewest_links, has_fewest_records, least_total, step_is_met }
+import ./internal/smallest { are_fewest_links, has_fewest_records, least_total }
 import ./internal/unreachable_limits { UnreachableLimit }
 import ./internal/verdict { LowMaximums, heeds_empty_types, is_most, suit_plan }
 

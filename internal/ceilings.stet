@@ -15,8 +15,8 @@ import ./model { Bounds, Model }
 import ./network { Arc, Network, number_of }
 import ./plan { are_valid, keeps_maximums }
 import ./ratio { floor_div, nat }
+import ./rivals { Rival }
 import ./sizing { grow, least_partners }
-import ./smallest { Rival }
 import ./strides { Strides }
 
 pub type Most = records(Nat) | no_limit | not_known

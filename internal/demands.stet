@@ -10,8 +10,8 @@ import ./network { Arc, Network }
 import ./plan { reaches_minimums }
 import ./proportions { divides }
 import ./ratio { ceil_div, nat }
+import ./rivals { Rival, step_is_met }
 import ./shortcuts { Mark, Shortcuts }
-import ./smallest { Rival, step_is_met }
 import ./strides { Strides }
 
 // It takes at least this many records of a type.

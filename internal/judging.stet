@@ -9,9 +9,9 @@ import ./model { Bounds, Model }
 import ./network { Network }
 import ./plan { are_valid, reaches_minimums }
 import ./populations { Populations }
+import ./rivals { Rival }
 import ./shortfalls { find_shortfalls }
 import ./sizing { by_name, grow, populations_of }
-import ./smallest { Rival }
 import ./strides { Strides }
 import ./verdict { LowMaximums, Verdict, Workable, heeds_empty_types, suit_plan }
 

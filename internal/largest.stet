@@ -4,7 +4,7 @@ import big { Nat }
 import ./chain { Step }
 import ./model { Bounds, Model }
 import ./plan { are_valid, keeps_maximums, reaches_minimums }
-import ./smallest { Rival, step_is_met }
+import ./rivals { Rival, step_is_met }
 
 // A number of records, which may be too large for an Int.
 pub spec data Goal { records: Int }

@@ -5,7 +5,7 @@ import ./chain { Step }
 import ./model { Model }
 import ./network { Arc, number_of }
 import ./proportions { divides, forced_strides }
-import ./smallest { Rival, step_is_met }
+import ./rivals { Rival, step_is_met }
 
 // The steps lead from one type to others and back, with no room to spare, which holds them all in
 // fixed proportions. They only have whole numbers of records if that type's is a multiple of

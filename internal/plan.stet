@@ -1,7 +1,7 @@
 // Bounds on how many records some of a model's types have.
 
 import ./model { Bounds, Model }
-import ./smallest { Rival }
+import ./rivals { Rival }
 
 // One entry of a plan. `Planned { name: "Room", records: :at_most(20) }` allows up to 20 rooms.
 pub data Planned { name: Text, records: Bounds }

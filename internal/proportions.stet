@@ -8,7 +8,7 @@
 import big { Nat }
 import ./network { Arc }
 import ./ratio { Ratio, ceil_div, floor_div, nat }
-import ./smallest { Rival }
+import ./rivals { Rival }
 
 pub spec fn divides(divisor: Int, number: Int) -> Bool { divisor > 0 and number % divisor == 0 }
 

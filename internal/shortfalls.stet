@@ -6,7 +6,7 @@ import ./demands { Demand, Demands, chains_are_sound, demands_are_met, in_words,
 import ./model { Bounds, Model }
 import ./plan { reaches_minimums }
 import ./ratio { nat }
-import ./smallest { Rival }
+import ./rivals { Rival }
 
 // The planned minimums force `needed` records of this type, which is more than its planned maximum.
 pub type Shortfall {

@@ -11,8 +11,9 @@ import ./model { Model }
 import ./network { Arc, Network, number_of }
 import ./populations { Populations, count_in }
 import ./ratio { ceil_div, nat }
+import ./rivals { Rival }
 import ./smallest {
-  Rival, are_fewest_links, are_forced, forced_sizes_are_fewest, has_fewest_records, least_total,
+  are_fewest_links, are_forced, forced_sizes_are_fewest, has_fewest_records, least_total,
 }
 import ./strides { Strides }
 

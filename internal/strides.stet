@@ -12,7 +12,7 @@ import ./multiples { Multiple }
 import ./network { Arc, Network }
 import ./proportions { divides, forced_strides }
 import ./ratio { ceil_div, floor_div, nat }
-import ./smallest { Rival }
+import ./rivals { Rival }
 
 pub type Strides {
   tight_sets: Components,

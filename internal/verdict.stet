@@ -7,8 +7,9 @@ import ./largest { Goal, can_have }
 import ./model { Bounds, Model }
 import ./plan { keeps_maximums, reaches_minimums }
 import ./populations { Populations, count_in, listed, satisfy_bounds }
+import ./rivals { Rival }
 import ./shortfalls { Shortfall }
-import ./smallest { Rival, are_fewest_links }
+import ./smallest { are_fewest_links }
 
 pub type Verdict =
   | works(Workable)
