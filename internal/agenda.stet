@@ -1,20 +1,41 @@
-// Chooses which of a group's types a plan's search looks at next, and when it gives up.
+// Chooses which of a group's types a search visits next, for as long as its budget lasts.
 //
-// A type's level is its number of records over its weight. Apart from rounding, a ratio never
-// passes on a level beyond the one that it started from. So if the most extreme level goes first,
-// as in Dijkstra's search, only rounding brings a type up again, however long the chains are.
+// Sizing takes them in turn, from a `Rota`, which is the cheapest order. A plan's searches use an
+// `Agenda`, which picks an order that needs fewer visits and gives shorter reasons.
 
 import big { Nat }
 import ./balance { Balance }
+import ./budget { Budget }
 import ./network { Network }
 import ./ratio { ceil_div }
-import ./sizing { base_visits, sweeps, visit_cost }
+
+pub type Rota {
+  queue: Deque<Size> = Deque(),
+  waiting: Set<Size> = Set(),
+  pub readonly budget: Budget,
+}
+
+pub fn Rota.new(network: Network, members: [u32]) -> Rota {
+  Rota { budget: Budget(:sizing, network, members) }
+}
+
+// Asks for a visit to a type. One that's already waiting keeps its turn.
+pub fn Rota.add(edit self, type_number: Size) {
+  if @waiting.add(type_number) { @queue.push_back(type_number) }
+}
+
+// Returns the next type to visit, or none if there's none left or the budget is spent.
+pub fn Rota.next(edit self, network: Network) -> Size? {
+  number = try @queue.pop_front()
+  @waiting.swap_remove(number)
+  if @budget.allow_visit(network, number) { number } else { none }
+}
 
 pub type Direction = rising | falling
 
-// Each type has `sweeps` visits of its own, so that a few restless ones can't keep the search from
-// the others. Beyond those it draws on the group's spare visits, but only up to `base_visits`,
-// since each visit can add a step to a reason.
+// A type's level is its number of records over its weight. Apart from rounding, a ratio never
+// passes on a level beyond the one that it started from. So if the most extreme level goes first,
+// as in Dijkstra's search, only rounding brings a type up again, however long the chains are.
 pub type Agenda {
   direction: Direction,
   // How many bits of a level come after the point.
@@ -23,8 +44,7 @@ pub type Agenda {
   entries: Heap<Entry> = Heap(),
   added: Int = 0,
   waiting: Set<Size> = Set(),
-  visits: Map<Size, Int> = Map(),
-  spare_visits: Int,
+  budget: Budget,
   pub readonly is_cut_short: Bool = false,
 }
 
@@ -37,8 +57,7 @@ pub fn Agenda.new(direction: Direction, network: Network, balance: Balance, grou
     precision = max(precision, balance.weights[member].numerator.bit_length())
   }
 
-  spare_visits = base_visits + sweeps * members.sum(member => visit_cost(network, member))
-  Agenda { direction, precision, spare_visits }
+  Agenda { direction, precision, budget: Budget(:plan, network, members) }
 }
 
 // Asks for a visit to a type, whose number of records has moved in the search's direction.
@@ -48,9 +67,7 @@ pub fn Agenda.add(edit self, balance: Balance, type_number: Size, records: Nat) 
   direction = @direction
   @entries.push(Entry { type_number, level, turn: @added }, (a, b) => a.precedes(b, direction))
   @added += 1
-
-  // Otherwise a hub could move all of its spokes on each of thousands of visits, for free.
-  if not @waiting.add(type_number) { @spare_visits -= 1 }
+  if not @waiting.add(type_number) { @budget.pay_for_requeue() }
 }
 
 // Returns the next type to visit. One that has no visits left is passed over, which cuts the search
@@ -62,13 +79,7 @@ pub fn Agenda.next(edit self, network: Network) -> Size? {
 
     number = entry.type_number
     if not @waiting.swap_remove(number) { continue }
-    @visits.increment(number)
-    if @visits[number] <= sweeps { return number }
-    if @spare_visits > 0 and @visits[number] <= base_visits {
-      @spare_visits -= visit_cost(network, number)
-      return number
-    }
-
+    if @budget.allow_visit(network, number) { return number }
     @is_cut_short = true
   }
 

@@ -1,3 +1,4 @@
+import ./budget { base_visits }
 import ./model { Model }
 import ./ratio { nat }
 import ./samples { model_of }
@@ -40,4 +41,16 @@ test "a type that never settles is given up on, and the others still get their v
 
   expect agenda.is_cut_short
   expect order.size > base_visits and order.last() == 1
+}
+
+test "a rota takes types in turn, and one that's waiting keeps its place" {
+  network = Network.of(doubling())
+  var rota = Rota(network, [0, 1, 2]), order = List<Size>()
+  for number in [2, 0, 2, 1] { rota.add(number) }
+  while rota.next(network) is some(number) {
+    order.push(number)
+    if order.size == 1 { rota.add(number) }
+  }
+
+  expect order == [2, 0, 1, 2] and not rota.budget.is_spent()
 }

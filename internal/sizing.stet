@@ -6,6 +6,7 @@
 // doesn't settle soon is given a multiple of its exact weights, which can be far too large.
 
 import big { Nat }
+import ./agenda { Rota }
 import ./balance { Balance }
 import ./model { Model }
 import ./network { Arc, Network, number_of }
@@ -16,14 +17,6 @@ import ./smallest {
   are_fewest_links, are_forced, forced_sizes_are_fewest, has_fewest_records, least_total,
 }
 import ./strides { Strides }
-
-// A group may make this many visits to its types, plus this many sweeps of them all, twice over,
-// before it gives up on settling. None of these numbers can make an answer wrong, only larger.
-pub const base_visits = 10_000
-pub const sweeps = 100
-
-// A visit counts once more for each of this many arcs that it has to look at.
-const arcs_per_visit = 16
 
 // `has_records` says which types to populate. None of them may be empty, and it has to include
 // every type that they need.
@@ -157,32 +150,20 @@ fn settle(
   }
 
   members = balance.groups.members(group)
-  var queue = Deque<Size>(), queued = Set<Size>()
-  for member in members.reversed() {
-    queue.push_back(member)
-    queued.add(member)
-  }
+  var rota = Rota(network, members)
+  for _, member in reverse members { rota.add(member) }
 
-  var visits_left = 2 * (base_visits + sweeps * members.sum(member => visit_cost(network, member)))
-  while visits_left > 0 {
-    decreases visits_left
+  while rota.next(network) is some(from) {
+    decreases rota.budget.pool
 
-    from = queue.pop_front() else return true
-    visits_left -= visit_cost(network, from)
-    queued.swap_remove(from)
     strides.round_up(edit sizes, from)
     for number in network.leaving[from] {
       arc = network.arcs[number]
-      if balance.groups.labels[arc.to] != group { continue }
-      if raise(edit sizes, arc) and queued.add(arc.to) { queue.push_back(arc.to) }
+      if balance.groups.labels[arc.to] == group and raise(edit sizes, arc) { rota.add(arc.to) }
     }
   }
 
-  false
-}
-
-pub fn visit_cost(network: Network, type_number: Size) -> Int {
-  1 + network.leaving[type_number].size / arcs_per_visit
+  not rota.budget.is_spent()
 }
 
 // Makes an arc's target as large as its ratio demands, and returns whether that changed it.
