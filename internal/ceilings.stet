@@ -171,6 +171,7 @@ pub fn find_most(
   fitting: [Nat],
 ) -> List<Most> {
   proved require are_valid(bounds, model), ceilings.size == bounds.size, strides.are_forced(network)
+  proved require network.describes(model)
   claim result.size == ceilings.size
   claim every number, most in result {
     if most is :records(count) {

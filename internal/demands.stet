@@ -321,8 +321,7 @@ fn Demands.raise_to_multiple(
 
 fn Demands.raise_by_ratio(edit self, strides: Strides, arc: Arc) -> Bool {
   ratio = arc.ratio else return false
-  records = ceil_div(@records(arc.from).mul(ratio.numerator), ratio.denominator)
-  @raise(strides, arc, records, :ratio(arc.step))
+  @raise(strides, arc, ratio.times_rounded_up(@records(arc.from)), :ratio(arc.step))
 }
 
 // Demands some records of an arc's target, and returns whether that's more than it had.

@@ -26,6 +26,10 @@ pub fn Ratio.mul(self, other: Ratio) -> Ratio {
   Ratio { numerator: own_top.mul(other_top), denominator: own_bottom.mul(other_bottom) }
 }
 
+pub fn Ratio.times_rounded_up(self, count: Nat) -> Nat {
+  ceil_div(count.mul(@numerator), @denominator)
+}
+
 pub fn Ratio.exceeds(self, other: Ratio) -> Bool {
   @numerator.mul(other.denominator).compare(other.numerator.mul(@denominator)) > 0
 }

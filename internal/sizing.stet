@@ -123,13 +123,16 @@ fn fewest_links(model: Model, records: Map<Text, Nat>) -> Map<Text, Nat> {
 
 // A record that needs n links needs n different partners, none of which is itself.
 pub fn least_partners(network: Network, has_records: [Bool]) -> List<Nat> {
+  proved require every arc in network.arcs {
+    (arc.from == arc.to) == (arc.step.from == arc.step.to)
+  }
+
   claim result.size == has_records.size and are_forced(result, network, has_records)
 
   var sizes = has_records.map(is_populated => nat(if is_populated { 1 } else { 0 }))
   for arc in network.arcs {
     if not has_records[arc.from] { continue }
-    partners = nat(arc.step.min).add(nat(if arc.from == arc.to { 1 } else { 0 }))
-    sizes[arc.to] = larger(sizes[arc.to], partners)
+    sizes[arc.to] = larger(sizes[arc.to], arc.step.partners())
   }
 
   sizes
@@ -174,7 +177,7 @@ fn raise(edit sizes: List<Nat>, arc: Arc) -> Bool {
   }
 
   ratio = arc.ratio else return false
-  needed = ceil_div(sizes[arc.from].mul(ratio.numerator), ratio.denominator)
+  needed = ratio.times_rounded_up(sizes[arc.from])
   if needed.compare(sizes[arc.to]) <= 0 { return false }
   sizes[arc.to] = needed
   true
