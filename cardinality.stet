@@ -19,6 +19,7 @@ import ./internal/report as reports
 import ./internal/shortfalls
 import ./internal/sizing { suggest }
 import ./internal/smallest { are_fewest_links, has_fewest_records }
+import ./internal/strides { Strides }
 import ./internal/unreachable_limits { find_unreachable_limits }
 import ./internal/verdict as verdicts
 
@@ -63,10 +64,11 @@ pub fn analyze(model: Model) -> Report {
   network = Network.of(model)
   balance = Balance.of(network)
   why_empty = find_empty_types(network, balance)
+  strides = Strides.of(network, balance)
   report = Report {
     empty_types: why_empty.filter_map(entry => entry),
-    unreachable_limits: find_unreachable_limits(model, network, balance, why_empty),
-    populations: suggest(model, network, balance, why_empty.map(entry => entry is none)),
+    unreachable_limits: find_unreachable_limits(model, network, strides.tight_sets, why_empty),
+    populations: suggest(model, network, balance, strides, why_empty.map(entry => entry is none)),
   }
 
   if not report.empty_types.all(empty => empty.follows_from(model)) {
@@ -133,7 +135,8 @@ pub fn populations_for(model: Model, wanted: [Text]) -> Populations fails ModelE
   // An empty type that slipped past would only panic below, which no claim would notice.
   prove every name in wanted { why_empty[model.types.position(name) else 0] is none }
 
-  suggested = suggest(model, network, balance, find_needed_types(model, network, wanted))
+  strides = Strides.of(network, balance)
+  suggested = suggest(model, network, balance, strides, find_needed_types(model, network, wanted))
   if not suggested.fit(model) { panic("the suggested populations break a bound") }
   if not wanted.all(name => suggested.has_records(name)) { panic("a wanted type has no records") }
   suggested

@@ -276,7 +276,7 @@ fn Demands.settle(edit self, network: Network, balance: Balance, strides: Stride
   for member in members.sorted() { agenda.add(balance, member, @records(member)) }
 
   while agenda.next(network) is some(from) {
-    if @raise_to_multiple(network, balance, strides, from) is some(raised) {
+    if @raise_to_multiple(network, strides, from) is some(raised) {
       agenda.add(balance, raised, @records(raised))
     }
 
@@ -301,7 +301,6 @@ fn Demands.settle(edit self, network: Network, balance: Balance, strides: Stride
 fn Demands.raise_to_multiple(
   edit self,
   network: Network,
-  balance: Balance,
   strides: Strides,
   type_number: Size,
 ) -> Size? {
@@ -311,10 +310,8 @@ fn Demands.raise_to_multiple(
   if records.compare(@records(lead.type_number)) <= 0 { return none }
 
   name = copy @trail[lead.place].demand.name
-  multiple = @multiples.get_or_insert_by(
-    name,
-    () => Frozen.of(strides.explain(network, balance, lead.type_number)),
-  )
+  multiple =
+    @multiples.get_or_insert_by(name, () => Frozen.of(strides.explain(network, lead.type_number)))
   @add(strides, lead.type_number, Demand { name, records, basis: :multiple(multiple) }, lead.place)
   lead.type_number
 }

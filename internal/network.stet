@@ -65,11 +65,11 @@ pub fn number_of(model: Model, type_name: Str) -> Size {
   model.types.position(type_name) else panic("a relationship only names declared types")
 }
 
-// The graph of just the arcs that pass a test.
-pub fn Network.graph_where(self, should_keep: fn(Arc) -> Bool) -> Graph {
+// The graph of just the arcs whose numbers pass a test.
+pub fn Network.graph_where(self, should_keep: fn(Size) -> Bool) -> Graph {
   Graph.of(@leaving, (edit kept, leaving) => {
     for number in leaving {
-      if should_keep(@arcs[number]) { kept.add(@arcs[number].to) }
+      if should_keep(number) { kept.add(@arcs[number].to) }
     }
   })
 }
@@ -77,7 +77,7 @@ pub fn Network.graph_where(self, should_keep: fn(Arc) -> Bool) -> Graph {
 // Groups the types whose populations limit each other both ways. Every cycle of ratios lies within
 // one group, and a ratio between two groups leads to the one with the lower number.
 pub fn Network.groups(self) -> Components {
-  @graph_where(arc => arc.ratio is not none).strongly_connected_components()
+  @graph_where(number => @arcs[number].ratio is not none).strongly_connected_components()
 }
 
 pub fn Network.chain(self, arc_numbers: [Size]) -> Frozen<Chain> {

@@ -24,9 +24,11 @@ pub fn suggest(
   model: Model,
   network: Network,
   balance: Balance,
+  strides: Strides,
   has_records: [Bool],
 ) -> Populations {
   proved require network.describes(model), has_records.size == model.types.size
+  proved require strides.are_forced(network)
   claim every number, is_populated in has_records {
     result.has_records(model.types.key_at(number)) == is_populated
   }
@@ -35,7 +37,7 @@ pub fn suggest(
   claim are_fewest_links(result.links, result.records, model)
 
   var sizes = least_partners(network, has_records)
-  are_smallest = grow(edit sizes, network, balance, Strides.of(network, balance))
+  are_smallest = grow(edit sizes, network, balance, strides)
   suggested = populations_of(model, sizes, are_smallest)
   for number, is_populated in has_records {
     if suggested.has_records(model.types.key_at(number)) != is_populated {

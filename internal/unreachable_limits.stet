@@ -1,11 +1,11 @@
 // The minimums and maximums that no record can ever have, and why.
 
-import ./balance { Balance }
 import ./chain { Chain, explained, link_or_links, self_count, side_count }
 import ./empty_types { EmptyType }
 import ./model { End, Model, Role, Side }
 import ./network { Network, number_of }
 import ./routes { Routes }
+import ./tight_sets { TightSets }
 
 pub type Limit = minimum | maximum
 
@@ -99,10 +99,10 @@ pub fn UnreachableLimit.follows_from(self, model: Model) -> Bool {
 pub fn find_unreachable_limits(
   model: Model,
   network: Network,
-  balance: Balance,
+  tight_sets: TightSets,
   why_empty: [EmptyType?],
 ) -> List<UnreachableLimit> {
-  var cycles = TightCycles.of(network, balance, why_empty)
+  var cycles = TightCycles.of(network, tight_sets, why_empty)
   var found = List<UnreachableLimit>()
   for name, relationship in model.relationships {
     for end in End.all {
@@ -151,13 +151,12 @@ type TightCycles {
   known: List<Frozen<Chain>?>,
 }
 
-fn TightCycles.of(network: Network, balance: Balance, why_empty: [EmptyType?]) -> TightCycles {
-  tight = network.graph_where(arc => why_empty[arc.from] is none and balance.is_tight(arc))
-  labels = tight.strongly_connected_components().labels
+// A set is either all empty or not at all, and an empty one's cycles are never asked for.
+fn TightCycles.of(network: Network, tight_sets: TightSets, why_empty: [EmptyType?]) -> TightCycles {
   var arc_across = Map<(Text, End), Size>(), arc_between = Map<(Int, Int), Size>()
   var edges = List<(Int, Int)>()
   for number, arc in network.arcs {
-    if labels[arc.from] == labels[arc.to] and balance.is_tight(arc) {
+    if tight_sets.is_on_cycle[number] and why_empty[arc.from] is none {
       arc_across[(arc.step.relationship, arc.step.end)] = number
       arc_between[(arc.from, arc.to)] = number
       edges.push((arc.from, arc.to))
