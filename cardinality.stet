@@ -3,16 +3,14 @@
 
 pub module
 
-import ./internal/balance { Balance }
 import ./internal/ceilings
 import ./internal/chain as chains
 import ./internal/demands
-import ./internal/empty_types { are_explained, find_empty_types }
+import ./internal/empty_types
 import ./internal/judging { judge }
 import ./internal/model as models
 import ./internal/multiples
 import ./internal/needs { find_needed_types, is_needed }
-import ./internal/network { Network, number_of }
 import ./internal/plan as plans { bounds_by_number, is_at_fault, names_first_fault, stand_for }
 import ./internal/populations { satisfy_bounds }
 import ./internal/report as reports
@@ -20,6 +18,7 @@ import ./internal/shortfalls
 import ./internal/sizing { suggest }
 import ./internal/smallest { are_fewest_links, has_fewest_records }
 import ./internal/strides { Strides }
+import ./internal/survey { Survey }
 import ./internal/unreachable_limits { find_unreachable_limits }
 import ./internal/verdict as verdicts
 
@@ -61,18 +60,18 @@ pub fn analyze(model: Model) -> Report {
   claim if result.populations.are_smallest { has_fewest_records(result.populations, model) }
   claim are_fewest_links(result.populations.links, result.populations.records, model)
 
-  network = Network.of(model)
-  balance = Balance.of(network)
-  why_empty = find_empty_types(network, balance)
-  strides = Strides.of(network, balance)
+  survey = Survey.of(model)
+  strides = Strides.of(survey.network, survey.balance)
   report = Report {
-    empty_types: why_empty.filter_map(entry => entry),
-    unreachable_limits: find_unreachable_limits(model, network, strides.tight_sets, why_empty),
-    populations: suggest(model, network, balance, strides, why_empty.map(entry => entry is none)),
-  }
-
-  if not report.empty_types.all(empty => empty.follows_from(model)) {
-    panic("a type was found empty for a reason that doesn't hold")
+    empty_types: survey.empty_types(),
+    unreachable_limits: find_unreachable_limits(survey, strides.tight_sets),
+    populations: suggest(
+      model,
+      survey.network,
+      survey.balance,
+      strides,
+      survey.why_empty.map(entry => entry is none),
+    ),
   }
 
   if not report.unreachable_limits.all(limit => limit.follows_from(model)) {
@@ -120,23 +119,15 @@ pub fn populations_for(model: Model, wanted: [Text]) -> Populations fails ModelE
     if not model.types.has(name) { fail ModelError.unknown_type(name) }
   }
 
-  network = Network.of(model)
-  balance = Balance.of(network)
-  why_empty = find_empty_types(network, balance)
-  for name in wanted {
-    empty = why_empty[number_of(model, name)] else continue
-    if empty.name != name or not empty.follows_from(model) {
-      panic("a type was found empty for a reason that doesn't hold")
-    }
-
-    fail empty
-  }
+  survey = Survey.of(model)
+  if survey.first_empty(wanted) is some(empty) { fail empty }
 
   // An empty type that slipped past would only panic below, which no claim would notice.
-  prove every name in wanted { why_empty[model.types.position(name) else 0] is none }
+  prove every name in wanted { survey.why_empty[model.types.position(name) else 0] is none }
 
-  strides = Strides.of(network, balance)
-  suggested = suggest(model, network, balance, strides, find_needed_types(model, network, wanted))
+  strides = Strides.of(survey.network, survey.balance)
+  needed = find_needed_types(model, survey.network, wanted)
+  suggested = suggest(model, survey.network, survey.balance, strides, needed)
   if not suggested.fit(model) { panic("the suggested populations break a bound") }
   if not wanted.all(name => suggested.has_records(name)) { panic("a wanted type has no records") }
   suggested
@@ -154,22 +145,9 @@ pub fn check_plan(model: Model, plan: [Planned]) -> Verdict fails PlanError {
   }
 
   bounds = bounds_by_number(model, plan)
-  network = Network.of(model)
-  balance = Balance.of(network)
-  why_empty = find_empty_types(network, balance)
-  if not are_explained(why_empty, model) {
-    panic("a type was found empty for a reason that doesn't hold")
-  }
+  survey = Survey.of(model)
+  required = plan.filter(entry => entry.records.min() > 0).map(entry => entry.name)
+  if survey.first_empty(required) is some(empty) { return :cannot_be_met(:must_be_empty(empty)) }
 
-  for entry in plan {
-    if entry.records.min() == 0 { continue }
-    empty = why_empty[number_of(model, entry.name)] else continue
-
-    // The finding is of this entry's own type, so the entry's minimum is what can't be met.
-    prove model.types.position(empty.name) == number_of(model, entry.name)
-    prove Obstacle.must_be_empty(empty).follows_from(model, bounds)
-    return :cannot_be_met(:must_be_empty(empty))
-  }
-
-  judge(model, network, balance, bounds, why_empty)
+  judge(survey, bounds)
 }

@@ -32,14 +32,6 @@ pub fn EmptyType.follows_from(self, model: Model) -> Bool {
     and @contradiction.is_contradiction()
 }
 
-// The same, for a list that has an entry for each type by its number.
-pub fn are_explained(why_empty: [EmptyType?], model: Model) -> Bool {
-  every number, entry in why_empty {
-    entry is not some(empty)
-      or (model.types.position(empty.name) == number and empty.follows_from(model))
-  }
-}
-
 // Returns an entry for each type, by its number, which is none if the type can have records.
 pub fn find_empty_types(network: Network, balance: Balance) -> List<EmptyType?> {
   claim result.size == network.type_count

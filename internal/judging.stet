@@ -4,7 +4,6 @@ import big { Nat }
 import ./balance { Balance }
 import ./ceilings { find_ceilings, find_most, is_within, leaves_empty }
 import ./demands { Demands, demands_are_met }
-import ./empty_types { EmptyType, are_explained }
 import ./model { Bounds, Model }
 import ./network { Network }
 import ./plan { are_valid, reaches_minimums }
@@ -13,25 +12,20 @@ import ./rivals { Rival }
 import ./shortfalls { find_shortfalls }
 import ./sizing { by_name, grow, populations_of }
 import ./strides { Strides }
+import ./survey { Survey }
 import ./verdict { LowMaximums, Verdict, Workable, heeds_empty_types, suit_plan }
 
 // No type with a planned minimum above 0 may be empty.
-pub fn judge(
-  model: Model,
-  network: Network,
-  balance: Balance,
-  bounds: [Bounds],
-  why_empty: [EmptyType?],
-) -> Verdict {
-  proved require network.describes(model), are_valid(bounds, model)
-  proved require are_explained(why_empty, model)
-  claim result.follows_from(model, bounds)
+pub fn judge(survey: Survey, bounds: [Bounds]) -> Verdict {
+  proved require are_valid(bounds, survey.model)
+  claim result.follows_from(survey.model, bounds)
 
+  Survey { model, network, balance, .. } = survey
   strides = Strides.of(network, balance)
   demands = Frozen.of(Demands.of(model, network, balance, strides, bounds))
   if find_low_maximums(model, bounds, demands) is some(low) { return :cannot_be_met(:too_low(low)) }
 
-  is_empty = why_empty.map(entry => entry is not none)
+  is_empty = List.filled_by(network.type_count, number => survey.empty_type(number) is not none)
   ceilings = find_ceilings(network, balance, strides, bounds, is_empty)
   populations = find_populations(model, network, balance, strides, bounds, demands.value, ceilings)
     else return :not_settled

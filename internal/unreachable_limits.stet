@@ -5,6 +5,7 @@ import ./empty_types { EmptyType }
 import ./model { End, Model, Role, Side }
 import ./network { Network, number_of }
 import ./routes { Routes }
+import ./survey { Survey }
 import ./tight_sets { TightSets }
 
 pub type Limit = minimum | maximum
@@ -96,12 +97,8 @@ pub fn UnreachableLimit.follows_from(self, model: Model) -> Bool {
 }
 
 // The limits of a type that's empty are left out, since they'd only repeat that it is.
-pub fn find_unreachable_limits(
-  model: Model,
-  network: Network,
-  tight_sets: TightSets,
-  why_empty: [EmptyType?],
-) -> List<UnreachableLimit> {
+pub fn find_unreachable_limits(survey: Survey, tight_sets: TightSets) -> List<UnreachableLimit> {
+  Survey { model, network, why_empty, .. } = survey
   var cycles = TightCycles.of(network, tight_sets, why_empty)
   var found = List<UnreachableLimit>()
   for name, relationship in model.relationships {
