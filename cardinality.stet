@@ -14,10 +14,10 @@ import ./internal/needs { find_needed_types, is_needed }
 import ./internal/plan as plans { bounds_by_number, is_at_fault, names_first_fault, stand_for }
 import ./internal/populations { satisfy_bounds }
 import ./internal/report as reports
+import ./internal/search_space { SearchSpace }
 import ./internal/shortfalls
 import ./internal/sizing { suggest }
 import ./internal/smallest { are_fewest_links, has_fewest_records }
-import ./internal/strides { Strides }
 import ./internal/survey { Survey }
 import ./internal/unreachable_limits { find_unreachable_limits }
 import ./internal/verdict as verdicts
@@ -61,17 +61,11 @@ pub fn analyze(model: Model) -> Report {
   claim are_fewest_links(result.populations.links, result.populations.records, model)
 
   survey = Survey.of(model)
-  strides = Strides.of(survey.network, survey.balance)
+  space = SearchSpace.of(survey)
   report = Report {
     empty_types: survey.empty_types(),
-    unreachable_limits: find_unreachable_limits(survey, strides.tight_sets),
-    populations: suggest(
-      model,
-      survey.network,
-      survey.balance,
-      strides,
-      survey.why_empty.map(entry => entry is none),
-    ),
+    unreachable_limits: find_unreachable_limits(survey, space.tight_sets),
+    populations: suggest(space, survey.why_empty.map(entry => entry is none)),
   }
 
   if not report.unreachable_limits.all(limit => limit.follows_from(model)) {
@@ -125,9 +119,7 @@ pub fn populations_for(model: Model, wanted: [Text]) -> Populations fails ModelE
   // An empty type that slipped past would only panic below, which no claim would notice.
   prove every name in wanted { survey.why_empty[model.types.position(name) else 0] is none }
 
-  strides = Strides.of(survey.network, survey.balance)
-  needed = find_needed_types(model, survey.network, wanted)
-  suggested = suggest(model, survey.network, survey.balance, strides, needed)
+  suggested = suggest(SearchSpace.of(survey), find_needed_types(survey, wanted))
   if not suggested.fit(model) { panic("the suggested populations break a bound") }
   if not wanted.all(name => suggested.has_records(name)) { panic("a wanted type has no records") }
   suggested

@@ -4,10 +4,9 @@
 // `Agenda`, which picks an order that needs fewer visits and gives shorter reasons.
 
 import big { Nat }
-import ./balance { Balance }
 import ./budget { Budget }
-import ./network { Network }
-import ./ratio { ceil_div }
+import ./ratio { Ratio, ceil_div }
+import ./search_space { SearchSpace }
 
 pub type Rota {
   queue: Deque<Size> = Deque(),
@@ -15,8 +14,8 @@ pub type Rota {
   pub readonly budget: Budget,
 }
 
-pub fn Rota.new(network: Network, members: [u32]) -> Rota {
-  Rota { budget: Budget(:sizing, network, members) }
+pub fn Rota.new(space: SearchSpace, group: Size) -> Rota {
+  Rota { budget: Budget(:sizing, space.network, space.members(group)) }
 }
 
 // Asks for a visit to a type. One that's already waiting keeps its turn.
@@ -25,10 +24,10 @@ pub fn Rota.add(edit self, type_number: Size) {
 }
 
 // Returns the next type to visit, or none if there's none left or the budget is spent.
-pub fn Rota.next(edit self, network: Network) -> Size? {
+pub fn Rota.next(edit self) -> Size? {
   number = try @queue.pop_front()
   @waiting.swap_remove(number)
-  if @budget.allow_visit(network, number) { number } else { none }
+  if @budget.allow_visit(number) { number } else { none }
 }
 
 pub type Direction = rising | falling
@@ -38,6 +37,7 @@ pub type Direction = rising | falling
 // as in Dijkstra's search, only rounding brings a type up again, however long the chains are.
 pub type Agenda {
   direction: Direction,
+  weights: [Ratio],
   // How many bits of a level come after the point.
   precision: Size,
   // A type may be here several times. Its latest entry comes first, and the others are skipped.
@@ -50,19 +50,20 @@ pub type Agenda {
 
 type Entry { type_number: Size, level: Nat, turn: Int }
 
-pub fn Agenda.new(direction: Direction, network: Network, balance: Balance, group: Size) -> Agenda {
-  members = balance.groups.members(group)
+pub fn Agenda.new(direction: Direction, space: SearchSpace, group: Size) -> Agenda {
+  members = space.members(group)
+  weights = space.balance.weights
   var precision = 0
   for member in members {
-    precision = max(precision, balance.weights[member].numerator.bit_length())
+    precision = max(precision, weights[member].numerator.bit_length())
   }
 
-  Agenda { direction, precision, budget: Budget(:plan, network, members) }
+  Agenda { direction, weights, precision, budget: Budget(:plan, space.network, members) }
 }
 
 // Asks for a visit to a type, whose number of records has moved in the search's direction.
-pub fn Agenda.add(edit self, balance: Balance, type_number: Size, records: Nat) {
-  weight = balance.weights[type_number]
+pub fn Agenda.add(edit self, type_number: Size, records: Nat) {
+  weight = @weights[type_number]
   level = ceil_div(records.mul(weight.denominator).shl(@precision), weight.numerator)
   direction = @direction
   @entries.push(Entry { type_number, level, turn: @added }, (a, b) => a.precedes(b, direction))
@@ -72,14 +73,14 @@ pub fn Agenda.add(edit self, balance: Balance, type_number: Size, records: Nat) 
 
 // Returns the next type to visit. One that has no visits left is passed over, which cuts the search
 // short.
-pub fn Agenda.next(edit self, network: Network) -> Size? {
+pub fn Agenda.next(edit self) -> Size? {
   direction = @direction
   while @entries.pop((a, b) => a.precedes(b, direction)) is some(entry) {
     decreases @entries.size
 
     number = entry.type_number
     if not @waiting.swap_remove(number) { continue }
-    if @budget.allow_visit(network, number) { return number }
+    if @budget.allow_visit(number) { return number }
     @is_cut_short = true
   }
 

@@ -2,6 +2,7 @@ import ./budget { base_visits }
 import ./model { Model }
 import ./ratio { nat }
 import ./samples { model_of }
+import ./survey { Survey }
 
 // There are twice as many B as A, and twice as many C as B.
 fn doubling() -> Model {
@@ -9,11 +10,12 @@ fn doubling() -> Model {
 }
 
 fn visit_order(direction: Direction, additions: [(Size, Int)]) -> List<Size> {
-  network = Network.of(doubling())
-  balance = Balance.of(network)
-  var agenda = Agenda(direction, network, balance, 0), order = List<Size>()
-  for (number, records) in additions { agenda.add(balance, number, nat(records)) }
-  while agenda.next(network) is some(number) { order.push(number) }
+  model = doubling()
+  survey = Survey.of(model)
+  space = SearchSpace.of(survey)
+  var agenda = Agenda(direction, space, 0), order = List<Size>()
+  for (number, records) in additions { agenda.add(number, nat(records)) }
+  while agenda.next() is some(number) { order.push(number) }
   expect not agenda.is_cut_short
   order
 }
@@ -29,14 +31,15 @@ test "a type that moves twice is visited once, at its later level" {
 }
 
 test "a type that never settles is given up on, and the others still get their visits" {
-  network = Network.of(doubling())
-  balance = Balance.of(network)
-  var agenda = Agenda(:rising, network, balance, 0), order = List<Size>()
-  agenda.add(balance, 0, nat(10))
-  agenda.add(balance, 1, nat(1))
-  while agenda.next(network) is some(number) {
+  model = doubling()
+  survey = Survey.of(model)
+  space = SearchSpace.of(survey)
+  var agenda = Agenda(:rising, space, 0), order = List<Size>()
+  agenda.add(0, nat(10))
+  agenda.add(1, nat(1))
+  while agenda.next() is some(number) {
     order.push(number)
-    if number == 0 { agenda.add(balance, 0, nat(10 + order.size)) }
+    if number == 0 { agenda.add(0, nat(10 + order.size)) }
   }
 
   expect agenda.is_cut_short
@@ -44,10 +47,12 @@ test "a type that never settles is given up on, and the others still get their v
 }
 
 test "a rota takes types in turn, and one that's waiting keeps its place" {
-  network = Network.of(doubling())
-  var rota = Rota(network, [0, 1, 2]), order = List<Size>()
+  model = doubling()
+  survey = Survey.of(model)
+  space = SearchSpace.of(survey)
+  var rota = Rota(space, 0), order = List<Size>()
   for number in [2, 0, 2, 1] { rota.add(number) }
-  while rota.next(network) is some(number) {
+  while rota.next() is some(number) {
     order.push(number)
     if order.size == 1 { rota.add(number) }
   }

@@ -29,6 +29,7 @@ pub table Purpose | allowances: Int {
 
 pub type Budget {
   purpose: Purpose,
+  network: read Network,
   pub readonly pool: Int,
   // How many visits each type has asked for. Only a plan's searches count them.
   visits: Map<Size, Int> = Map(),
@@ -36,13 +37,13 @@ pub type Budget {
 
 pub fn Budget.new(purpose: Purpose, network: Network, members: [u32]) -> Budget {
   allowance = base_visits + sweeps * members.sum(member => visit_cost(network, member))
-  Budget { purpose, pool: purpose.allowances * allowance }
+  Budget { purpose, network, pool: purpose.allowances * allowance }
 }
 
 pub fn Budget.is_spent(self) -> Bool { @pool <= 0 }
 
 // Returns whether a type may have another visit, and pays for it if so.
-pub fn Budget.allow_visit(edit self, network: Network, type_number: Size) -> Bool {
+pub fn Budget.allow_visit(edit self, type_number: Size) -> Bool {
   if @purpose is :plan {
     @visits.increment(type_number)
     if @visits[type_number] <= sweeps { return true }
@@ -50,7 +51,7 @@ pub fn Budget.allow_visit(edit self, network: Network, type_number: Size) -> Boo
   }
 
   if @is_spent() { return false }
-  @pool -= visit_cost(network, type_number)
+  @pool -= visit_cost(@network, type_number)
   true
 }
 

@@ -5,7 +5,6 @@
 
 import big { Nat }
 import ./agenda { Agenda }
-import ./balance { Balance }
 import ./chain { Step }
 import ./largest {
   Goal, all_steps_allow, are_reachable, can_have, is_under, lies_within,
@@ -16,8 +15,8 @@ import ./network { Arc, Network, number_of }
 import ./plan { are_valid, keeps_maximums }
 import ./ratio { floor_div, nat }
 import ./rivals { Rival }
+import ./search_space { SearchSpace }
 import ./sizing { grow, least_partners }
-import ./strides { Strides }
 
 pub type Most = records(Nat) | no_limit | not_known
 
@@ -39,77 +38,59 @@ pub spec fn leaves_empty(rival: Rival, is_empty: [Bool]) -> Bool {
 
 // Returns a number that each type can't exceed, or none if nothing holds it down. Where the search
 // is cut short, the type may not be able to reach it.
-pub fn find_ceilings(
-  network: Network,
-  balance: Balance,
-  strides: Strides,
-  bounds: [Bounds],
-  is_empty: [Bool],
-) -> List<Nat?> {
-  proved require strides.are_forced(network)
-  proved require every arc in network.arcs {
-    (arc.from == arc.to) == (arc.step.from == arc.step.to)
-  }
-
-  claim result.size == network.type_count
+pub fn find_ceilings(space: SearchSpace, bounds: [Bounds], is_empty: [Bool]) -> List<Nat?> {
+  claim result.size == space.network.type_count
   claim every rival: Rival {
-    if rival.meets_arcs(network)
+    if rival.meets_arcs(space.network)
         and keeps_maximums(rival, bounds)
         and leaves_empty(rival, is_empty) {
       is_under(rival, result)
     }
   }
 
-  var ceilings = List.filled_by(network.type_count, number => {
+  var ceilings = List.filled_by(space.network.type_count, number => {
     if is_empty[number] { some(nat(0)) } else { bounds[number].max().map(max => nat(max)) }
   })
 
-  for group in 0..balance.groups.count {
-    if not is_empty[balance.groups.members(group)[0]] {
-      settle(edit ceilings, network, balance, strides, group)
-    }
+  for group in 0..space.group_count() {
+    if not is_empty[space.members(group)[0]] { settle(edit ceilings, space, group) }
   }
 
   // This can come last, since a type that drops to 0 does nothing but take others down to 0.
-  spread_back(network, arc => lower_by_partners(edit ceilings, arc))
+  spread_back(space.network, arc => lower_by_partners(edit ceilings, arc))
 
   ceilings
 }
 
 // Lowers a group's ceilings until its ratios hold or the agenda gives up, and then passes them on.
-fn settle(
-  edit ceilings: List<Nat?>,
-  network: Network,
-  balance: Balance,
-  strides: Strides,
-  group: Size,
-) {
-  proved require strides.are_forced(network)
+fn settle(edit ceilings: List<Nat?>, space: SearchSpace, group: Size) {
   claim ceilings.size == old ceilings.size
   claim every rival: Rival {
-    if rival.meets_arcs(network) and is_under(rival, old ceilings) { is_under(rival, ceilings) }
+    if rival.meets_arcs(space.network) and is_under(rival, old ceilings) {
+      is_under(rival, ceilings)
+    }
   }
 
-  members = balance.groups.members(group)
-  var agenda = Agenda(:falling, network, balance, group)
+  members = space.members(group)
+  var agenda = Agenda(:falling, space, group)
   for member in members {
-    if ceilings[member] is some(most) { agenda.add(balance, member, most) }
+    if ceilings[member] is some(most) { agenda.add(member, most) }
   }
 
-  while agenda.next(network) is some(to) {
-    strides.round_down(edit ceilings, to)
-    for number in network.entering[to] {
-      arc = network.arcs[number]
-      if balance.groups.labels[arc.from] != group { continue }
+  while agenda.next() is some(to) {
+    space.strides.round_down(edit ceilings, to)
+    for number in space.network.entering[to] {
+      arc = space.network.arcs[number]
+      if not space.is_within_group(arc) { continue }
       if lower_by_ratio(edit ceilings, arc) and ceilings[arc.from] is some(most) {
-        agenda.add(balance, arc.from, most)
+        agenda.add(arc.from, most)
       }
     }
   }
 
   for member in members {
-    for number in network.entering[member] {
-      _ = lower_by_ratio(edit ceilings, network.arcs[number])
+    for number in space.network.entering[member] {
+      _ = lower_by_ratio(edit ceilings, space.network.arcs[number])
     }
   }
 }
@@ -162,41 +143,39 @@ fn spread_back(network: Network, change_source: fn(Arc) -> Bool) {
 // Says which ceilings can be reached, by each type's number. `fitting` are sizes that fit both the
 // model and the plan.
 pub fn find_most(
-  model: Model,
-  network: Network,
-  balance: Balance,
-  strides: Strides,
+  space: SearchSpace,
   bounds: [Bounds],
   ceilings: [Nat?],
   fitting: [Nat],
 ) -> List<Most> {
-  proved require are_valid(bounds, model), ceilings.size == bounds.size, strides.are_forced(network)
-  proved require network.describes(model)
+  proved require are_valid(bounds, space.model), ceilings.size == bounds.size
   claim result.size == ceilings.size
   claim every number, most in result {
     if most is :records(count) {
       ceilings[number] is some(ceiling)
         and ceiling.value() == count.value()
-        and can_have(model, bounds, number, count.value())
+        and can_have(space.model, bounds, number, count.value())
     }
   }
 
   claim every number, most in result {
     if most is :no_limit {
-      every goal: Goal { can_have(model, bounds, number, goal.records) }
+      every goal: Goal { can_have(space.model, bounds, number, goal.records) }
     }
   }
 
+  model = space.model
+
   // A search that was cut short leaves some steps unmet. Their sources fall back on what fits.
   var reached = copy ceilings
-  spread_back(network, arc => {
+  spread_back(space.network, arc => {
     if is_met(arc.step.value, reached[arc.from], reached[arc.to]) { return false }
     lower(edit reached[arc.from], fitting[arc.from])
   })
 
   // Multiples of any sizes that fit the model show that the types with no limit can really grow.
-  var sizes = least_partners(network, reached.map(most => most != nat(0)))
-  _ = grow(edit sizes, network, balance, strides)
+  var sizes = least_partners(space, reached.map(most => most != nat(0)))
+  _ = grow(edit sizes, space)
   unit = sizes.map(size => some(size))
   if not can_be_reached(reached, unit, model, bounds) { panic("the most records break a bound") }
 

@@ -1,16 +1,15 @@
 import ./plan { bounds_by_number }
 import ./samples { model_of, plan_of, school }
+import ./survey { Survey }
 import ../tests/builders { Row, nearly_tight }
 
 // The models here have no empty types and the plans have no minimums, so having no records fits.
 fn most_of(model: Model, rows: [(Str, Bounds)]) -> Text {
-  network = Network.of(model)
-  balance = Balance.of(network)
-  strides = Strides.of(network, balance)
+  survey = Survey.of(model)
+  space = SearchSpace.of(survey)
   bounds = bounds_by_number(model, plan_of(rows))
-  ceilings = find_ceilings(network, balance, strides, bounds, List.filled(bounds.size, false))
-  most =
-    find_most(model, network, balance, strides, bounds, ceilings, List.filled(bounds.size, nat(0)))
+  ceilings = find_ceilings(space, bounds, List.filled(bounds.size, false))
+  most = find_most(space, bounds, ceilings, List.filled(bounds.size, nat(0)))
   most.map(each => "{each}").join(", ")
 }
 

@@ -2,17 +2,16 @@
 
 import big { Nat }
 import ./agenda { Agenda }
-import ./balance { Balance }
 import ./chain { Step }
 import ./model { Bounds, Model }
 import ./multiples { Multiple }
-import ./network { Arc, Network }
+import ./network { Arc }
 import ./plan { reaches_minimums }
 import ./proportions { divides }
 import ./ratio { ceil_div, nat }
 import ./rivals { Rival, step_is_met }
+import ./search_space { SearchSpace }
 import ./shortcuts { Mark, Shortcuts }
-import ./strides { Strides }
 
 // It takes at least this many records of a type.
 pub data Demand { name: Text, records: Nat, basis: Basis }
@@ -173,20 +172,18 @@ pub spec fn Demands.are_sound(self, model: Model, bounds: [Bounds]) -> Bool {
 }
 
 // No type with a planned minimum above 0 may be empty. The planned maximums play no part.
-pub fn Demands.of(
-  model: Model,
-  network: Network,
-  balance: Balance,
-  strides: Strides,
-  bounds: [Bounds],
-) -> Demands {
-  claim result.are_sound(model, bounds)
+pub fn Demands.of(space: SearchSpace, bounds: [Bounds]) -> Demands {
+  claim result.are_sound(space.model, bounds)
 
-  var demands = Demands { latest: List.filled(network.type_count, none), shortcuts: Shortcuts() }
-  demands.start(model, network, strides, bounds)
-  for group in reverse 0..balance.groups.count { demands.settle(network, balance, strides, group) }
+  var demands = Demands {
+    latest: List.filled(space.network.type_count, none),
+    shortcuts: Shortcuts(),
+  }
 
-  if not demands.follow_from(model, bounds) {
+  demands.start(space, bounds)
+  for group in reverse 0..space.group_count() { demands.settle(space, group) }
+
+  if not demands.follow_from(space.model, bounds) {
     panic("records were demanded for a reason that doesn't hold")
   }
 
@@ -244,13 +241,13 @@ spec fn Demands.has_step(self, before: Demand, demand: Demand) -> Bool {
 }
 
 // Makes the planned minimums' demands, and gives partners to each type that they lead to.
-fn Demands.start(edit self, model: Model, network: Network, strides: Strides, bounds: [Bounds]) {
+fn Demands.start(edit self, space: SearchSpace, bounds: [Bounds]) {
   var queue = Deque<Size>()
   for number, planned in bounds {
     if planned.min() == 0 { continue }
-    name = model.types.key_at(number)
+    name = space.model.types.key_at(number)
     @add(
-      strides,
+      space,
       number,
       Demand { name, records: nat(planned.min()), basis: :planned_minimum },
       @trail.size,
@@ -259,86 +256,87 @@ fn Demands.start(edit self, model: Model, network: Network, strides: Strides, bo
   }
 
   while queue.pop_front() is some(from) {
-    for number in network.leaving[from] {
-      arc = network.arcs[number]
+    for number in space.network.leaving[from] {
+      arc = space.network.arcs[number]
       if @latest[arc.to] is none { queue.push_back(arc.to) }
-      _ = @raise(strides, arc, arc.step.partners(), :partners(arc.step))
+      _ = @raise(space, arc, arc.step.partners(), :partners(arc.step))
     }
   }
 }
 
 // Raises a group's numbers until its ratios hold or the agenda gives up, and then passes them on.
-fn Demands.settle(edit self, network: Network, balance: Balance, strides: Strides, group: Size) {
-  members = balance.groups.members(group)
+fn Demands.settle(edit self, space: SearchSpace, group: Size) {
+  members = space.members(group)
   if @latest[members[0]] is none { return }
 
-  var agenda = Agenda(:rising, network, balance, group)
-  for member in members.sorted() { agenda.add(balance, member, @records(member)) }
+  var agenda = Agenda(:rising, space, group)
+  for member in members.sorted() { agenda.add(member, @records(member)) }
 
-  while agenda.next(network) is some(from) {
-    if @raise_to_multiple(network, strides, from) is some(raised) {
-      agenda.add(balance, raised, @records(raised))
-    }
+  while agenda.next() is some(from) {
+    if @raise_to_multiple(space, from) is some(raised) { agenda.add(raised, @records(raised)) }
 
-    for number in network.leaving[from] {
-      arc = network.arcs[number]
-      if balance.groups.labels[arc.to] == group and @raise_by_ratio(strides, arc) {
-        agenda.add(balance, arc.to, @records(arc.to))
+    for number in space.network.leaving[from] {
+      arc = space.network.arcs[number]
+      if space.is_within_group(arc) and @raise_by_ratio(space, arc) {
+        agenda.add(arc.to, @records(arc.to))
       }
     }
   }
 
   if agenda.is_cut_short { @is_cut_short = true }
   for member in members {
-    for number in network.leaving[member] {
-      arc = network.arcs[number]
-      if balance.groups.labels[arc.to] != group { _ = @raise_by_ratio(strides, arc) }
+    for number in space.network.leaving[member] {
+      arc = space.network.arcs[number]
+      if not space.is_within_group(arc) { _ = @raise_by_ratio(space, arc) }
     }
   }
 }
 
 // Takes a type's tight set to its next multiple, if it's time to. Returns the type that it raised.
-fn Demands.raise_to_multiple(
-  edit self,
-  network: Network,
-  strides: Strides,
-  type_number: Size,
-) -> Size? {
+fn Demands.raise_to_multiple(edit self, space: SearchSpace, type_number: Size) -> Size? {
   place = try @latest[type_number]
   mark = Mark { type_number, place, depth: @trail[place].depth }
-  (lead, records) = try @shortcuts.choose(strides, mark, @trail[place].demand.records)
+  (lead, records) = try @shortcuts.choose(space, mark, @trail[place].demand.records)
   if records.compare(@records(lead.type_number)) <= 0 { return none }
 
   name = copy @trail[lead.place].demand.name
-  multiple =
-    @multiples.get_or_insert_by(name, () => Frozen.of(strides.explain(network, lead.type_number)))
-  @add(strides, lead.type_number, Demand { name, records, basis: :multiple(multiple) }, lead.place)
+  multiple = @multiples.get_or_insert_by(
+    name,
+    () => Frozen.of(space.strides.explain(space.network, space.tight_sets, lead.type_number)),
+  )
+  @add(space, lead.type_number, Demand { name, records, basis: :multiple(multiple) }, lead.place)
   lead.type_number
 }
 
-fn Demands.raise_by_ratio(edit self, strides: Strides, arc: Arc) -> Bool {
+fn Demands.raise_by_ratio(edit self, space: SearchSpace, arc: Arc) -> Bool {
   ratio = arc.ratio else return false
-  @raise(strides, arc, ratio.times_rounded_up(@records(arc.from)), :ratio(arc.step))
+  @raise(space, arc, ratio.times_rounded_up(@records(arc.from)), :ratio(arc.step))
 }
 
 // Demands some records of an arc's target, and returns whether that's more than it had.
 fn Demands.raise(
   edit self,
-  strides: Strides,
+  space: SearchSpace,
   arc: Arc,
   take records: Nat,
   take basis: Basis,
 ) -> Bool {
   if records.compare(@records(arc.to)) <= 0 { return false }
   before = @latest[arc.from] else panic("only a type with records makes demands")
-  @add(strides, arc.to, Demand { name: arc.step.to, records, basis }, before)
+  @add(space, arc.to, Demand { name: arc.step.to, records, basis }, before)
   true
 }
 
-fn Demands.add(edit self, strides: Strides, type_number: Size, take demand: Demand, before: Size) {
+fn Demands.add(
+  edit self,
+  space: SearchSpace,
+  type_number: Size,
+  take demand: Demand,
+  before: Size,
+) {
   place = @trail.size
   depth = if before == place { 0 } else { @trail[before].depth + 1 }
-  @shortcuts.note(strides, Mark { type_number, place, depth }, demand.records)
+  @shortcuts.note(space, Mark { type_number, place, depth }, demand.records)
   @latest[type_number] = place
   @trail.push(Traced { demand, before, depth })
 }

@@ -1,11 +1,11 @@
 import ./plan { bounds_by_number }
 import ./samples { model_of, outing, plan_of, school, small }
+import ./survey { Survey }
 
 fn demands_of(model: Model, rows: [(Str, Bounds)]) -> Demands {
-  network = Network.of(model)
-  balance = Balance.of(network)
-  strides = Strides.of(network, balance)
-  Demands.of(model, network, balance, strides, bounds_by_number(model, plan_of(rows)))
+  survey = Survey.of(model)
+  space = SearchSpace.of(survey)
+  Demands.of(space, bounds_by_number(model, plan_of(rows)))
 }
 
 test "a planned minimum forces records of the types that it needs, whatever their maximums" {

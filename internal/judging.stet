@@ -1,17 +1,15 @@
 // Puts a plan's searches together into a verdict.
 
 import big { Nat }
-import ./balance { Balance }
 import ./ceilings { find_ceilings, find_most, is_within, leaves_empty }
 import ./demands { Demands, demands_are_met }
 import ./model { Bounds, Model }
-import ./network { Network }
 import ./plan { are_valid, reaches_minimums }
 import ./populations { Populations }
 import ./rivals { Rival }
+import ./search_space { SearchSpace }
 import ./shortfalls { find_shortfalls }
 import ./sizing { by_name, grow, populations_of }
-import ./strides { Strides }
 import ./survey { Survey }
 import ./verdict { LowMaximums, Verdict, Workable, heeds_empty_types, suit_plan }
 
@@ -20,19 +18,19 @@ pub fn judge(survey: Survey, bounds: [Bounds]) -> Verdict {
   proved require are_valid(bounds, survey.model)
   claim result.follows_from(survey.model, bounds)
 
-  Survey { model, network, balance, .. } = survey
-  strides = Strides.of(network, balance)
-  demands = Frozen.of(Demands.of(model, network, balance, strides, bounds))
+  model = survey.model
+  space = SearchSpace.of(survey)
+  demands = Frozen.of(Demands.of(space, bounds))
   if find_low_maximums(model, bounds, demands) is some(low) { return :cannot_be_met(:too_low(low)) }
 
-  is_empty = List.filled_by(network.type_count, number => survey.empty_type(number) is not none)
-  ceilings = find_ceilings(network, balance, strides, bounds, is_empty)
-  populations = find_populations(model, network, balance, strides, bounds, demands.value, ceilings)
-    else return :not_settled
+  is_empty =
+    List.filled_by(space.network.type_count, number => survey.empty_type(number) is not none)
+  ceilings = find_ceilings(space, bounds, is_empty)
+  populations = find_populations(space, bounds, demands.value, ceilings) else return :not_settled
 
-  most = find_most(model, network, balance, strides, bounds, ceilings, populations.records.values())
+  most = find_most(space, bounds, ceilings, populations.records.values())
   prove every rival: Rival {
-    if rival.meets_steps(model) { rival.meets_arcs(network) }
+    if rival.meets_steps(model) { rival.meets_arcs(space.network) }
   }
 
   prove every rival: Rival {
@@ -62,24 +60,21 @@ fn find_low_maximums(model: Model, bounds: [Bounds], demands: Frozen<Demands>) -
 
 // Returns none if the search was cut short, and what it found doesn't fit.
 fn find_populations(
-  model: Model,
-  network: Network,
-  balance: Balance,
-  strides: Strides,
+  space: SearchSpace,
   bounds: [Bounds],
   demands: Demands,
   ceilings: [Nat?],
 ) -> Populations? {
-  proved require network.describes(model), are_valid(bounds, model)
-  proved require demands.are_sound(model, bounds), strides.are_forced(network)
-  claim if result is some(populations) { suit_plan(populations, model, bounds) }
+  proved require are_valid(bounds, space.model), demands.are_sound(space.model, bounds)
+  claim if result is some(populations) { suit_plan(populations, space.model, bounds) }
   claim if result is none { demands.is_cut_short }
 
+  model = space.model
   forced = demands.sizes()
   var sizes = copy forced, are_smallest = true
   if demands.is_cut_short {
     // These sizes can overshoot the plan, but the smaller of two solutions is a solution too.
-    are_smallest = grow(edit sizes, network, balance, strides)
+    are_smallest = grow(edit sizes, space)
     cap(edit sizes, ceilings)
   }
 
@@ -89,7 +84,7 @@ fn find_populations(
 
   prove every rival: Rival {
     if rival.meets_steps(model) and reaches_minimums(rival, bounds) {
-      rival.meets_arcs(network) and rival.is_at_least(forced)
+      rival.meets_arcs(space.network) and rival.is_at_least(forced)
     }
   } by {
     if rival.meets_steps(model) and reaches_minimums(rival, bounds) {

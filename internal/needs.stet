@@ -2,7 +2,8 @@
 
 import graph { Graph }
 import ./model { Model }
-import ./network { Arc, Network, number_of }
+import ./network { Arc, number_of }
+import ./survey { Survey }
 
 // Whether no mandatory side leads out of these types. An optional side may lead anywhere.
 pub spec fn is_self_sufficient(type_names: [Text], model: Model) -> Bool {
@@ -26,13 +27,15 @@ pub spec fn is_needed(type_name: Str, wanted: [Text], model: Model) -> Bool {
 }
 
 // Returns a flag for each type, by its number.
-pub fn find_needed_types(model: Model, network: Network, wanted: [Text]) -> List<Bool> {
-  proved require network.describes(model)
-  claim result.size == model.types.size
+pub fn find_needed_types(survey: Survey, wanted: [Text]) -> List<Bool> {
+  claim result.size == survey.model.types.size
   claim every number, is_found in result {
-    if is_found { is_needed(model.types.key_at(number), wanted, model) }
+    if is_found {
+      is_needed(survey.model.types.key_at(number), wanted, survey.model)
+    }
   }
 
+  Survey { model, network, .. } = survey
   edges = network.arcs.map(arc => (Int(arc.from), Int(arc.to)))
   needs = Graph.from_edges(network.type_count, edges) else panic("every arc joins declared types")
   starts = wanted.map(name => Int(number_of(model, name)))

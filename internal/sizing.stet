@@ -9,35 +9,29 @@ import big { Nat }
 import ./agenda { Rota }
 import ./balance { Balance }
 import ./model { Model }
-import ./network { Arc, Network, number_of }
+import ./network { Arc, number_of }
 import ./populations { Populations, count_in }
 import ./ratio { ceil_div, nat }
 import ./rivals { Rival }
+import ./search_space { SearchSpace }
 import ./smallest {
   are_fewest_links, are_forced, forced_sizes_are_fewest, has_fewest_records, least_total,
 }
-import ./strides { Strides }
 
 // `has_records` says which types to populate. None of them may be empty, and it has to include
 // every type that they need.
-pub fn suggest(
-  model: Model,
-  network: Network,
-  balance: Balance,
-  strides: Strides,
-  has_records: [Bool],
-) -> Populations {
-  proved require network.describes(model), has_records.size == model.types.size
-  proved require strides.are_forced(network)
+pub fn suggest(space: SearchSpace, has_records: [Bool]) -> Populations {
+  proved require has_records.size == space.model.types.size
   claim every number, is_populated in has_records {
-    result.has_records(model.types.key_at(number)) == is_populated
+    result.has_records(space.model.types.key_at(number)) == is_populated
   }
 
-  claim if result.are_smallest { has_fewest_records(result, model) }
-  claim are_fewest_links(result.links, result.records, model)
+  claim if result.are_smallest { has_fewest_records(result, space.model) }
+  claim are_fewest_links(result.links, result.records, space.model)
 
-  var sizes = least_partners(network, has_records)
-  are_smallest = grow(edit sizes, network, balance, strides)
+  model = space.model
+  var sizes = least_partners(space, has_records)
+  are_smallest = grow(edit sizes, space)
   suggested = populations_of(model, sizes, are_smallest)
   for number, is_populated in has_records {
     if suggested.has_records(model.types.key_at(number)) != is_populated {
@@ -46,7 +40,7 @@ pub fn suggest(
   }
 
   proof if are_smallest {
-    forced_sizes_are_fewest(suggested, model, network, sizes, has_records)
+    forced_sizes_are_fewest(suggested, model, space.network, sizes, has_records)
   }
 
   suggested
@@ -54,29 +48,30 @@ pub fn suggest(
 
 // Raises sizes until every ratio holds, and returns whether they're known to have risen no further
 // than they had to. Each type that has records must have enough partners already.
-pub fn grow(edit sizes: List<Nat>, network: Network, balance: Balance, strides: Strides) -> Bool {
-  proved require strides.are_forced(network)
+pub fn grow(edit sizes: List<Nat>, space: SearchSpace) -> Bool {
   claim sizes.size == old sizes.size
   claim every rival: Rival {
-    if result and rival.meets_arcs(network) and rival.is_at_least(old sizes) {
+    if result and rival.meets_arcs(space.network) and rival.is_at_least(old sizes) {
       rival.is_at_least(sizes)
     }
   }
 
   var are_smallest = true
-  for group in reverse 0..balance.groups.count {
-    members = balance.groups.members(group)
+  for group in reverse 0..space.group_count() {
+    members = space.members(group)
     if sizes[members[0]].is_zero() { continue }
 
     floors = members.map(member => sizes[member])
-    if not settle(edit sizes, network, balance, strides, group) {
+    if not settle(edit sizes, space, group) {
       are_smallest = false
-      for at, size in scaled_weights(balance, members, floors) { sizes[members[at]] = size }
+      for at, size in scaled_weights(space.balance, members, floors) { sizes[members[at]] = size }
     }
 
     // Only now is the group final, so that it can make its demands on later ones.
     for member in members {
-      for number in network.leaving[member] { _ = raise(edit sizes, network.arcs[number]) }
+      for number in space.network.leaving[member] {
+        _ = raise(edit sizes, space.network.arcs[number])
+      }
     }
   }
 
@@ -124,15 +119,11 @@ fn fewest_links(model: Model, records: Map<Text, Nat>) -> Map<Text, Nat> {
 }
 
 // A record that needs n links needs n different partners, none of which is itself.
-pub fn least_partners(network: Network, has_records: [Bool]) -> List<Nat> {
-  proved require every arc in network.arcs {
-    (arc.from == arc.to) == (arc.step.from == arc.step.to)
-  }
-
-  claim result.size == has_records.size and are_forced(result, network, has_records)
+pub fn least_partners(space: SearchSpace, has_records: [Bool]) -> List<Nat> {
+  claim result.size == has_records.size and are_forced(result, space.network, has_records)
 
   var sizes = has_records.map(is_populated => nat(if is_populated { 1 } else { 0 }))
-  for arc in network.arcs {
+  for arc in space.network.arcs {
     if not has_records[arc.from] { continue }
     sizes[arc.to] = larger(sizes[arc.to], arc.step.partners())
   }
@@ -141,30 +132,22 @@ pub fn least_partners(network: Network, has_records: [Bool]) -> List<Nat> {
 }
 
 // Raises a group's populations until the ratios within it hold. Returns false if it gives up.
-fn settle(
-  edit sizes: List<Nat>,
-  network: Network,
-  balance: Balance,
-  strides: Strides,
-  group: Size,
-) -> Bool {
-  proved require strides.are_forced(network)
+fn settle(edit sizes: List<Nat>, space: SearchSpace, group: Size) -> Bool {
   claim sizes.size == old sizes.size
   claim every rival: Rival {
-    if rival.meets_arcs(network) and rival.is_at_least(old sizes) { rival.is_at_least(sizes) }
+    if rival.meets_arcs(space.network) and rival.is_at_least(old sizes) { rival.is_at_least(sizes) }
   }
 
-  members = balance.groups.members(group)
-  var rota = Rota(network, members)
-  for _, member in reverse members { rota.add(member) }
+  var rota = Rota(space, group)
+  for _, member in reverse space.members(group) { rota.add(member) }
 
-  while rota.next(network) is some(from) {
+  while rota.next() is some(from) {
     decreases rota.budget.pool
 
-    strides.round_up(edit sizes, from)
-    for number in network.leaving[from] {
-      arc = network.arcs[number]
-      if balance.groups.labels[arc.to] == group and raise(edit sizes, arc) { rota.add(arc.to) }
+    space.strides.round_up(edit sizes, from)
+    for number in space.network.leaving[from] {
+      arc = space.network.arcs[number]
+      if space.is_within_group(arc) and raise(edit sizes, arc) { rota.add(arc.to) }
     }
   }
 

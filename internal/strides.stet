@@ -14,7 +14,6 @@ import ./rivals { Rival }
 import ./tight_sets { TightSets }
 
 pub type Strides {
-  pub readonly tight_sets: TightSets,
   // By each type's number. Most types have a stride of 1, and those are left out.
   sizes: Map<Size, Nat>,
 }
@@ -29,10 +28,9 @@ pub spec fn Strides.are_forced(self, network: Network) -> Bool {
   }
 }
 
-pub fn Strides.of(network: Network, balance: Balance) -> Strides {
+pub fn Strides.of(network: Network, balance: Balance, tight_sets: TightSets) -> Strides {
   claim result.are_forced(network)
 
-  tight_sets = TightSets.of(network, balance)
   var sizes = Map<Size, Nat>()
   for set in 0..tight_sets.sets.count {
     members = tight_sets.sets.members(set)
@@ -48,18 +46,21 @@ pub fn Strides.of(network: Network, balance: Balance) -> Strides {
     }
   }
 
-  Strides { tight_sets, sizes }
+  Strides { sizes }
 }
 
 // Returns none if the type's stride is 1.
 pub fn Strides.get(self, type_number: Size) -> read Nat? { @sizes.get(type_number) }
 
-pub fn Strides.set_of(self, type_number: Size) -> Size { @tight_sets.sets.labels[type_number] }
-
 // Picks limits that force a type's stride. They only have to reach enough of its set that those
 // types' strides have no common factor, and the nearest are tried first.
-pub fn Strides.explain(self, network: Network, type_number: Size) -> Multiple {
-  trees = @tight_sets.trees_from(network, type_number)
+pub fn Strides.explain(
+  self,
+  network: Network,
+  tight_sets: TightSets,
+  type_number: Size,
+) -> Multiple {
+  trees = tight_sets.trees_from(network, type_number)
   stride = @get(type_number) else nat(1)
 
   // Each type that removes a factor, with what was common to those before it.

@@ -3,7 +3,8 @@ import ./samples { model_of, outing, small }
 
 fn strides_in(model: Model) -> List<Int> {
   network = Network.of(model)
-  strides = Strides.of(network, Balance.of(network))
+  balance = Balance.of(network)
+  strides = Strides.of(network, balance, TightSets.of(network, balance))
   List.filled_by(model.types.size, number => small(strides.sizes.get(number) else nat(1)))
 }
 
