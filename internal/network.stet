@@ -11,10 +11,8 @@ pub data Arc { from: Size, to: Size, ratio: Ratio?, step: Frozen<Step> }
 
 pub spec fn Arc.is_declared_in(self, model: Model) -> Bool {
   @step.is_declared_in(model)
-    and @from < model.types.size
-    and @to < model.types.size
-    and model.types.key_at(@from) == @step.from
-    and model.types.key_at(@to) == @step.to
+    and model.types.position(@step.from) == @from
+    and model.types.position(@step.to) == @to
     and if @ratio is some(ratio) { @step.max is some(max) and ratio.is_exactly(@step.min, max) }
 }
 
