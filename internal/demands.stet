@@ -1,17 +1,14 @@
 // The fewest records that a plan's minimums force, and the chain of steps that forces each number.
 
 import big { Nat }
-import ./agenda { Agenda }
 import ./chain { Step }
 import ./model { Bounds, Model }
 import ./multiples { Multiple }
-import ./network { Arc }
 import ./plan { reaches_minimums }
 import ./proportions { divides }
 import ./ratio { ceil_div, nat }
 import ./rivals { Rival, step_is_met }
-import ./search_space { SearchSpace }
-import ./shortcuts { Mark, Shortcuts }
+import ./shortcuts { Mark }
 
 // It takes at least this many records of a type.
 pub data Demand { name: Text, records: Nat, basis: Basis }
@@ -125,19 +122,18 @@ fn Demand.is_across(self, step: Step, before: Demand, model: Model) -> Bool {
 
 // A demand, and the place in the trail of the one that it rests on. A planned minimum has its own.
 // `depth` is how many steps its chain has.
-data Traced { demand: Demand, before: Size, depth: Int }
+pub data Traced { demand: Demand, before: Size, depth: Int }
 
 // Every demand that raised a type's number, in the order that they were made. Chains that begin
 // alike share their steps here, or many long ones would take far more room than the search did.
 pub type Demands {
-  trail: List<Traced> = [],
+  pub readonly trail: List<Traced> = [],
   // The place of each type's latest demand, by its number.
-  latest: List<Size?>,
+  pub readonly latest: List<Size?>,
   // The limits that force each multiple in the trail, by its type's name.
-  multiples: Map<Text, Frozen<Multiple>> = Map(),
-  shortcuts: Shortcuts,
+  pub multiples: Map<Text, Frozen<Multiple>> = Map(),
   // If so, the minimums may force still more.
-  pub readonly is_cut_short: Bool = false,
+  pub is_cut_short: Bool = false,
 }
 
 pub spec fn Demands.count(self, type_number: Int) -> Int {
@@ -171,23 +167,8 @@ pub spec fn Demands.are_sound(self, model: Model, bounds: [Bounds]) -> Bool {
     }
 }
 
-// No type with a planned minimum above 0 may be empty. The planned maximums play no part.
-pub fn Demands.of(space: SearchSpace, bounds: [Bounds]) -> Demands {
-  claim result.are_sound(space.model, bounds)
-
-  var demands = Demands {
-    latest: List.filled(space.network.type_count, none),
-    shortcuts: Shortcuts(),
-  }
-
-  demands.start(space, bounds)
-  for group in reverse 0..space.group_count() { demands.settle(space, group) }
-
-  if not demands.follow_from(space.model, bounds) {
-    panic("records were demanded for a reason that doesn't hold")
-  }
-
-  demands
+pub fn Demands.new(type_count: Size) -> Demands {
+  Demands { latest: List.filled(type_count, none) }
 }
 
 pub fn Demands.records(self, type_number: Size) -> Nat {
@@ -240,108 +221,22 @@ spec fn Demands.has_step(self, before: Demand, demand: Demand) -> Bool {
   }
 }
 
-// Makes the planned minimums' demands, and gives partners to each type that they lead to.
-fn Demands.start(edit self, space: SearchSpace, bounds: [Bounds]) {
-  var queue = Deque<Size>()
-  for number, planned in bounds {
-    if planned.min() == 0 { continue }
-    name = space.model.types.key_at(number)
-    @add(
-      space,
-      number,
-      Demand { name, records: nat(planned.min()), basis: :planned_minimum },
-      @trail.size,
-    )
-    queue.push_back(number)
-  }
-
-  while queue.pop_front() is some(from) {
-    for number in space.network.leaving[from] {
-      arc = space.network.arcs[number]
-      if @latest[arc.to] is none { queue.push_back(arc.to) }
-      _ = @raise(space, arc, arc.step.partners(), :partners(arc.step))
-    }
-  }
-}
-
-// Raises a group's numbers until its ratios hold or the agenda gives up, and then passes them on.
-fn Demands.settle(edit self, space: SearchSpace, group: Size) {
-  members = space.members(group)
-  if @latest[members[0]] is none { return }
-
-  var agenda = Agenda(:rising, space, group)
-  for member in members.sorted() { agenda.add(member, @records(member)) }
-
-  while agenda.next() is some(from) {
-    if @raise_to_multiple(space, from) is some(raised) { agenda.add(raised, @records(raised)) }
-
-    for number in space.network.leaving[from] {
-      arc = space.network.arcs[number]
-      if space.is_within_group(arc) and @raise_by_ratio(space, arc) {
-        agenda.add(arc.to, @records(arc.to))
-      }
-    }
-  }
-
-  if agenda.is_cut_short { @is_cut_short = true }
-  for member in members {
-    for number in space.network.leaving[member] {
-      arc = space.network.arcs[number]
-      if not space.is_within_group(arc) { _ = @raise_by_ratio(space, arc) }
-    }
-  }
-}
-
-// Takes a type's tight set to its next multiple, if it's time to. Returns the type that it raised.
-fn Demands.raise_to_multiple(edit self, space: SearchSpace, type_number: Size) -> Size? {
-  place = try @latest[type_number]
-  mark = Mark { type_number, place, depth: @trail[place].depth }
-  (lead, records) = try @shortcuts.choose(space, mark, @trail[place].demand.records)
-  if records.compare(@records(lead.type_number)) <= 0 { return none }
-
-  name = copy @trail[lead.place].demand.name
-  multiple = @multiples.get_or_insert_by(
-    name,
-    () => Frozen.of(space.strides.explain(space.network, space.tight_sets, lead.type_number)),
-  )
-  @add(space, lead.type_number, Demand { name, records, basis: :multiple(multiple) }, lead.place)
-  lead.type_number
-}
-
-fn Demands.raise_by_ratio(edit self, space: SearchSpace, arc: Arc) -> Bool {
-  ratio = arc.ratio else return false
-  @raise(space, arc, ratio.times_rounded_up(@records(arc.from)), :ratio(arc.step))
-}
-
-// Demands some records of an arc's target, and returns whether that's more than it had.
-fn Demands.raise(
-  edit self,
-  space: SearchSpace,
-  arc: Arc,
-  take records: Nat,
-  take basis: Basis,
-) -> Bool {
-  if records.compare(@records(arc.to)) <= 0 { return false }
-  before = @latest[arc.from] else panic("only a type with records makes demands")
-  @add(space, arc.to, Demand { name: arc.step.to, records, basis }, before)
-  true
-}
-
-fn Demands.add(
-  edit self,
-  space: SearchSpace,
-  type_number: Size,
-  take demand: Demand,
-  before: Size,
-) {
+// Makes a demand its type's latest. `before` is the place of the one that it rests on, if any.
+pub fn Demands.add(edit self, type_number: Size, take demand: Demand, before: Size?) -> Mark {
   place = @trail.size
-  depth = if before == place { 0 } else { @trail[before].depth + 1 }
-  @shortcuts.note(space, Mark { type_number, place, depth }, demand.records)
+  depth = if before is some(at) { @trail[at].depth + 1 } else { 0 }
   @latest[type_number] = place
-  @trail.push(Traced { demand, before, depth })
+  @trail.push(Traced { demand, before: before else place, depth })
+  Mark { type_number, place, depth }
 }
 
-fn Demands.follow_from(self, model: Model, bounds: [Bounds]) -> Bool {
+// Where a type's latest demand stands.
+pub fn Demands.latest_mark(self, type_number: Size) -> Mark? {
+  place = try @latest[type_number]
+  Mark { type_number, place, depth: @trail[place].depth }
+}
+
+pub fn Demands.follow_from(self, model: Model, bounds: [Bounds]) -> Bool {
   claim if result { @are_sound(model, bounds) }
 
   if not @multiples.all((name, multiple) => multiple.follows_from(name, model)) { return false }

@@ -1,11 +1,13 @@
+import ./demands/search { find_demands }
 import ./plan { bounds_by_number }
 import ./samples { model_of, outing, plan_of, school, small }
+import ./search_space { SearchSpace }
 import ./survey { Survey }
 
 fn demands_of(model: Model, rows: [(Str, Bounds)]) -> Demands {
   survey = Survey.of(model)
   space = SearchSpace.of(survey)
-  Demands.of(space, bounds_by_number(model, plan_of(rows)))
+  find_demands(space, bounds_by_number(model, plan_of(rows)))
 }
 
 test "a planned minimum forces records of the types that it needs, whatever their maximums" {

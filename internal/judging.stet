@@ -3,6 +3,7 @@
 import big { Nat }
 import ./ceilings { find_ceilings, find_most, is_within, leaves_empty }
 import ./demands { Demands, demands_are_met }
+import ./demands/search { find_demands }
 import ./model { Bounds, Model }
 import ./plan { are_valid, reaches_minimums }
 import ./populations { Populations }
@@ -20,7 +21,7 @@ pub fn judge(survey: Survey, bounds: [Bounds]) -> Verdict {
 
   model = survey.model
   space = SearchSpace.of(survey)
-  demands = Frozen.of(Demands.of(space, bounds))
+  demands = Frozen.of(find_demands(space, bounds))
   if find_low_maximums(model, bounds, demands) is some(low) { return :cannot_be_met(:too_low(low)) }
 
   is_empty =
