@@ -7,7 +7,8 @@ import ./internal/ceilings { Most }
 import ./internal/chain {
   Chain, Step, are_joined, can_be_multiplied, product_of_maxes, product_of_mins,
 }
-import ./internal/demands { Demand, is_chain }
+import ./internal/demands { Demand }
+import ./internal/demands/trail { is_chain }
 import ./internal/empty_types { EmptyType }
 import ./internal/largest { Goal, can_have }
 import ./internal/model { Bounds, End, Model, Relationship, Side }

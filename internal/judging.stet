@@ -2,8 +2,8 @@
 
 import big { Nat }
 import ./ceilings { find_ceilings, find_most, is_within, leaves_empty }
-import ./demands { Demands, demands_are_met }
 import ./demands/search { find_demands }
+import ./demands/trail { Demands, demands_are_met }
 import ./model { Bounds, Model }
 import ./plan { are_valid, reaches_minimums }
 import ./populations { Populations }

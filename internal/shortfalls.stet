@@ -2,7 +2,8 @@
 
 import big { Nat }
 import ./chain { explained }
-import ./demands { Demand, Demands, chains_are_sound, demands_are_met, in_words, is_chain }
+import ./demands { Demand, in_words }
+import ./demands/trail { Demands, chains_are_sound, demands_are_met, is_chain }
 import ./model { Bounds, Model }
 import ./plan { reaches_minimums }
 import ./ratio { nat }

@@ -2,12 +2,13 @@
 
 import big { Nat }
 import ../agenda { Agenda }
-import ../demands { Basis, Demand, Demands }
+import ../demands { Basis, Demand }
 import ../model { Bounds }
 import ../network { Arc }
 import ../ratio { nat }
 import ../search_space { SearchSpace }
 import ../shortcuts { Shortcuts }
+import ./trail { Demands }
 
 // No type with a planned minimum above 0 may be empty. The planned maximums play no part.
 pub fn find_demands(space: SearchSpace, bounds: [Bounds]) -> Demands {

@@ -1,8 +1,8 @@
-import ./demands/search { find_demands }
-import ./plan { bounds_by_number }
-import ./samples { model_of, outing, plan_of, school, small }
-import ./search_space { SearchSpace }
-import ./survey { Survey }
+import ./search { find_demands }
+import ../plan { bounds_by_number }
+import ../samples { model_of, outing, plan_of, school, small }
+import ../search_space { SearchSpace }
+import ../survey { Survey }
 
 fn demands_of(model: Model, rows: [(Str, Bounds)]) -> Demands {
   survey = Survey.of(model)
