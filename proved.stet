@@ -13,10 +13,10 @@ import ./internal/empty_types { EmptyType }
 import ./internal/largest { Goal, can_have }
 import ./internal/model { Bounds, End, Model, Relationship, Side }
 import ./internal/multiples { Multiple }
+import ./internal/multiples/proportions { divides }
 import ./internal/needs { is_needed, is_self_sufficient }
 import ./internal/plan { Planned, keeps_maximums, reaches_minimums, stand_for }
 import ./internal/populations { Populations, can_share, count_in, satisfy_bounds }
-import ./internal/proportions { divides }
 import ./internal/rivals { Rival, step_is_met }
 import ./internal/shortfalls { Shortfall, shortfall_is_explained, shortfall_is_needed }
 import ./internal/smallest { are_fewest_links, has_fewest_records, least_total }

@@ -1,10 +1,23 @@
 // The declared limits that only let a type's records come in multiples of some number.
+//
+// With teams of exactly 11 and tables of exactly 12, people only come in multiples of 132. That
+// multiple passes through these files, in this order:
+//
+// 1. tight_sets.stet finds that Person, Team and Table are held in fixed proportions.
+// 2. multiples/strides.stet gives them strides of 132, 12 and 11. Sizing and a plan's ceilings just
+//    round to those.
+// 3. A plan's demands have to give reasons. So multiples/shortcuts.stet chooses when one goes
+//    straight to a multiple, and picks the limits that its `Multiple` holds.
+// 4. This file checks that `Multiple` against the model, and puts it into words.
+//
+// Steps 2 and 4 don't trust the ones before them. Both ask multiples/proportions.stet, which is
+// proved, whether some limits really force a stride.
 
 import big { Nat }
 import ./chain { Step }
 import ./model { Model }
+import ./multiples/proportions { divides, forced_strides }
 import ./network { Arc, number_of }
-import ./proportions { divides, forced_strides }
 import ./rivals { Rival, step_is_met }
 
 // The steps lead from one type to others and back, with no room to spare, which holds them all in

@@ -1,12 +1,13 @@
-// What the three searches for numbers of records have in common: sizing.stet, for the smallest
-// populations, and a plan's demands and ceilings.stet.
+// What the three searches for numbers of records work from. sizing.stet finds the smallest
+// populations, demands/search.stet what a plan's minimums force, and ceilings.stet what its
+// maximums allow.
 //
 // It's apart from the survey so that a call that fails over an empty type doesn't pay for strides.
 
 import ./balance { Balance }
 import ./model { Model }
+import ./multiples/strides { Strides }
 import ./network { Arc, Network }
-import ./strides { Strides }
 import ./survey { Survey }
 import ./tight_sets { TightSets }
 

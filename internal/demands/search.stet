@@ -4,10 +4,10 @@ import big { Nat }
 import ../agenda { Agenda }
 import ../demands { Basis, Demand }
 import ../model { Bounds }
+import ../multiples/shortcuts { Shortcuts }
 import ../network { Arc }
 import ../ratio { nat }
 import ../search_space { SearchSpace }
-import ../shortcuts { Shortcuts }
 import ./trail { Demands }
 
 // No type with a planned minimum above 0 may be empty. The planned maximums play no part.
@@ -85,12 +85,9 @@ fn Search.raise_to_multiple(edit self, type_number: Size) -> Size? {
   (lead, records) = try @shortcuts.choose(mark, @demands.trail[mark.place].demand.records)
   if records.compare(@demands.records(lead.type_number)) <= 0 { return none }
 
-  space = @space
-  name = space.model.types.key_at(lead.type_number)
-  multiple = @demands.multiples.get_or_insert_by(name, () => {
-    Frozen.of(space.strides.explain(space.network, space.tight_sets, lead.type_number))
-  })
-
+  name = @space.model.types.key_at(lead.type_number)
+  multiple =
+    @demands.multiples.get_or_insert_by(name, () => Frozen.of(@shortcuts.explain(lead.type_number)))
   @add(lead.type_number, Demand { name, records, basis: :multiple(multiple) }, lead.place)
   lead.type_number
 }

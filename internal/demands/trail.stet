@@ -5,17 +5,19 @@ import ../chain { Step }
 import ../demands { Demand }
 import ../model { Bounds, Model }
 import ../multiples { Multiple }
+import ../multiples/proportions { divides }
 import ../plan { reaches_minimums }
-import ../proportions { divides }
 import ../ratio { ceil_div, nat }
 import ../rivals { Rival, step_is_met }
-import ../shortcuts { Mark }
 
 part check, lemmas
 
 // A demand, and the place in the trail of the one that it rests on. A planned minimum has its own.
 // `depth` is how many steps its chain has.
 pub data Traced { demand: Demand, before: Size, depth: Int }
+
+// A demand of a type: its place in the trail, and how many steps its chain has.
+pub data Mark { type_number: Size, place: Size, depth: Int }
 
 // Every demand that raised a type's number, in the order that they were made. Chains that begin
 // alike share their steps here, or many long ones would take far more room than the search did.

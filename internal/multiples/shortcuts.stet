@@ -1,17 +1,16 @@
-// Chooses when a plan's search goes straight to a multiple, and from which demand.
+// Chooses when a plan's reason goes straight to a multiple, from which demand, and by which limits.
 //
 // Ratios alone creep up to a tight set's next multiple, which can take millions of steps. But a few
 // plain steps are easier to read than the limits that force a multiple, so they're tried first.
 
 import big { Nat }
-import ./ratio { ceil_div }
-import ./search_space { SearchSpace }
+import ../demands/trail { Mark }
+import ../multiples { Multiple }
+import ../ratio { ceil_div, nat }
+import ../search_space { SearchSpace }
 
 // How many steps a chain may spend on creeping, before a multiple takes their place.
 const patience = 6
-
-// A demand of a type: its place in the search's trail, and how many steps its chain has.
-pub data Mark { type_number: Size, place: Size, depth: Int }
 
 // Of the demands that take the most strides of a tight set, the one with the shortest chain.
 data Lead { mark: Mark, stride_count: Nat }
@@ -51,4 +50,30 @@ pub fn Shortcuts.choose(edit self, mark: Mark, records: Nat) -> (Mark, Nat)? {
   lead_stride =
     @space.strides.get(lead.mark.type_number) else panic("only a type with a stride leads")
   (lead.mark, lead.stride_count.mul(lead_stride))
+}
+
+// Picks limits that force a type's stride. They only have to reach enough of its set that those
+// types' strides have no common factor, and the nearest are tried first.
+pub fn Shortcuts.explain(self, type_number: Size) -> Multiple {
+  SearchSpace { network, tight_sets, strides, .. } = @space
+  trees = tight_sets.trees_from(network, type_number)
+  stride = strides.get(type_number) else nat(1)
+
+  // Each type that removes a factor, with what was common to those before it.
+  var useful = List<(u32, Nat)>(), common = copy stride
+  for member, _ in trees.outward {
+    smaller = common.gcd(strides.get(member) else nat(1))
+    if smaller != common { useful.push((u32(member), replace(edit common, smaller))) }
+  }
+
+  // Later ones may leave an earlier one nothing to do, as tables of 12 people do to pairs.
+  var stops = List<u32>(), common_later = copy stride
+  for _, (member, common_earlier) in reverse useful {
+    if common_earlier.gcd(common_later) == nat(1) { continue }
+    stops.push(member)
+    common_later = common_later.gcd(strides.get(member) else nat(1))
+  }
+
+  steps = trees.round_trip(network, stops.reversed()).map(number => network.arcs[number].step)
+  Multiple { stride, steps }
 }

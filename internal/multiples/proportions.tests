@@ -1,5 +1,5 @@
-import ./network { Network }
-import ./samples { model_of, small }
+import ../network { Network }
+import ../samples { model_of, small }
 
 // Arcs 0 and 1 lead from A to B and C, and arcs 2 and 3 lead back. The last leaves room to spare.
 fn forced(stride: Int, arc_numbers: [Size]) -> List<Int>? {

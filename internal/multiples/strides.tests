@@ -1,5 +1,5 @@
-import ./model { Model }
-import ./samples { model_of, outing, small }
+import ../model { Model }
+import ../samples { model_of, outing, small }
 
 fn strides_in(model: Model) -> List<Int> {
   network = Network.of(model)

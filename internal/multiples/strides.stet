@@ -4,14 +4,13 @@
 // smallest whole numbers in those proportions, which are their strides.
 
 import big { Nat }
-import ./balance { Balance }
-import ./largest { is_under }
-import ./multiples { Multiple }
-import ./network { Network }
+import ../balance { Balance }
+import ../largest { is_under }
+import ../network { Network }
+import ../ratio { ceil_div, floor_div, nat }
+import ../rivals { Rival }
+import ../tight_sets { TightSets }
 import ./proportions { divides, forced_strides }
-import ./ratio { ceil_div, floor_div, nat }
-import ./rivals { Rival }
-import ./tight_sets { TightSets }
 
 pub type Strides {
   // By each type's number. Most types have a stride of 1, and those are left out.
@@ -51,36 +50,6 @@ pub fn Strides.of(network: Network, balance: Balance, tight_sets: TightSets) -> 
 
 // Returns none if the type's stride is 1.
 pub fn Strides.get(self, type_number: Size) -> read Nat? { @sizes.get(type_number) }
-
-// Picks limits that force a type's stride. They only have to reach enough of its set that those
-// types' strides have no common factor, and the nearest are tried first.
-pub fn Strides.explain(
-  self,
-  network: Network,
-  tight_sets: TightSets,
-  type_number: Size,
-) -> Multiple {
-  trees = tight_sets.trees_from(network, type_number)
-  stride = @get(type_number) else nat(1)
-
-  // Each type that removes a factor, with what was common to those before it.
-  var useful = List<(u32, Nat)>(), common = copy stride
-  for member, _ in trees.outward {
-    smaller = common.gcd(@get(member) else nat(1))
-    if smaller != common { useful.push((u32(member), replace(edit common, smaller))) }
-  }
-
-  // Later ones may leave an earlier one nothing to do, as tables of 12 people do to pairs.
-  var stops = List<u32>(), common_later = copy stride
-  for _, (member, common_earlier) in reverse useful {
-    if common_earlier.gcd(common_later) == nat(1) { continue }
-    stops.push(member)
-    common_later = common_later.gcd(@get(member) else nat(1))
-  }
-
-  steps = trees.round_trip(network, stops.reversed()).map(number => network.arcs[number].step)
-  Multiple { stride, steps }
-}
 
 // Raises a type's size to the next multiple of its stride.
 pub fn Strides.round_up(self, edit sizes: List<Nat>, type_number: Size) {

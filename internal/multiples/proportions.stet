@@ -6,9 +6,9 @@
 // all come to whole numbers of records in a whole number of units.
 
 import big { Nat }
-import ./network { Arc }
-import ./ratio { Ratio, ceil_div, floor_div, nat }
-import ./rivals { Rival }
+import ../network { Arc }
+import ../ratio { Ratio, ceil_div, floor_div, nat }
+import ../rivals { Rival }
 
 pub spec fn divides(divisor: Int, number: Int) -> Bool { divisor > 0 and number % divisor == 0 }
 
