@@ -3,6 +3,7 @@
 import big { Nat }
 import ./model { End, Model, Relationship, Role }
 import ./ratio { nat }
+import ./side_words { SideWords }
 
 // Two limits of one relationship: each `from` has at least `min` links, and each `to` has at most
 // `max`. Both sides count the same links, so min × from ≤ max × to. If there's no `max`, it only
@@ -28,24 +29,31 @@ pub Step is Shown {
 
 // The step's minimum in words, as the start of a sentence.
 internal fn Step.need(self) -> Text {
-  least = side_count(@min, @end, @from, @to, @from_role, @to_role)
-  "In {@relationship}, each {@from} has at least {least}"
+  "In {@relationship}, each {@from} has at least {@from_side().count(@min, @to)}"
 }
 
 // The same, followed by its maximum if it has one.
 internal fn Step.limits(self) -> Text {
   max = @max else return @need()
-  most = side_count(max, @end.other(), @to, @from, @to_role, @from_role)
-  "{@need()} and each {@to} has at most {most}"
+  "{@need()} and each {@to} has at most {@from_side().opposite().count(max, @from)}"
 }
 
 // The step's whole sentence, for a relationship that's exact on both sides.
 internal fn Step.equality(self) -> Text {
   max = @max else panic("an exact side has a maximum")
-  near = side_count(@min, @end, @from, @to, @from_role, @to_role)
-  far = side_count(max, @end.other(), @to, @from, @to_role, @from_role)
+  side = @from_side()
+  (near, far) = (side.count(@min, @to), side.opposite().count(max, @from))
   "In {@relationship}, each {@from} has exactly {near} and each {@to} has exactly {far}, "
     + "so {@min} × {@from} = {max} × {@to}."
+}
+
+fn Step.from_side(self) -> SideWords {
+  SideWords {
+    end: @end,
+    role: @from_role,
+    other_role: @to_role,
+    is_self_relationship: @from == @to,
+  }
 }
 
 // How many `to` it takes to give one `from` its links, if none is repeated or leads back to it.
@@ -119,49 +127,6 @@ pub Chain is Shown {
 // Puts a reason under its headline, indented.
 pub fn explained(headline: Str, reason: Str) -> Text {
   "{headline}\n  {reason.replace("\n", "\n  ")}"
-}
-
-// What each record on one side has, as in "3 Person", or with a role, "3 members".
-pub fn side_count(
-  count: Int,
-  end: End,
-  own_type: Str,
-  other_type: Str,
-  role: Role?,
-  other_role: Role?,
-) -> Text {
-  if own_type == other_type { return self_count(count, end, role, other_role) }
-  "{count} {role?.words_for(count) else other_type}"
-}
-
-// The same, where both sides are the same type. Its name can't say which side is meant, so the
-// words have to. A role that could be taken for the other side is followed by its direction.
-pub fn self_count(count: Int, end: End, role: Role?, other_role: Role?) -> Text {
-  words = self_words(count, end, role)
-  if role is not none and words == self_words(count, end.other(), other_role) {
-    "{count} {words} ({end.direction()})"
-  } else {
-    "{count} {words}"
-  }
-}
-
-// Whatever their roles, the two sides of a self-relationship never put a count in the same words.
-pub proof fn sides_never_read_alike(count: Int, first: Role?, second: Role?) {
-  claim self_count(count, :first, first, second) != self_count(count, :second, second, first)
-
-  // With no roles, the words already differ, since one starts "outgoing" and the other "incoming".
-  (near, far) = (self_words(count, :first, first), self_words(count, :second, second))
-  if first is none and second is none { prove near[0] == 'o' and far[0] == 'i' }
-}
-
-fn self_words(count: Int, end: End, role: Role?) -> Text {
-  given = role else return "{end.direction()} {link_or_links(count)}"
-  given.words_for(count)
-}
-
-// `with_noun` would put commas in the number.
-pub fn link_or_links(count: Int) -> Str {
-  if count == 1 { "link" } else { "links" }
 }
 
 pub spec fn product_of_mins(steps: [Frozen<Step>]) -> Int {

@@ -1,10 +1,11 @@
 // The minimums and maximums that no record can ever have, and why.
 
-import ./chain { Chain, explained, link_or_links, self_count, side_count }
+import ./chain { Chain, explained }
 import ./empty_types { EmptyType }
 import ./model { End, Model, Role, Side }
 import ./network { Network, number_of }
 import ./routes { Routes }
+import ./side_words { SideWords, link_or_links }
 import ./survey { Survey }
 import ./tight_sets { TightSets }
 
@@ -40,10 +41,8 @@ pub fn UnreachableLimit.reason(self) -> Text {
   match @cause {
     :tight_cycle(cycle) => "{cycle.value}"
     :other_type_is_empty(empty) => "{empty}"
-    :other_side_allows_none(other) => {
-      most = side_count(0, @end.other(), other.each, @side.each, other.role, @side.role)
-      "Each {other.each} has at most {most}."
-    }
+    :other_side_allows_none(other) =>
+      "Each {other.each} has at most {@side_words().opposite().count(0, @side.each)}."
   }
 }
 
@@ -54,22 +53,20 @@ pub fn UnreachableLimit.headline(self) -> Text {
     (:maximum, none) => "though it has no maximum"
   }
 
-  links = if @is_in_self_relationship() {
-    self_count(@forced_count, @end, @side.role, @other_role)
-  } else {
-    "{@forced_count} {@side.role?.words_for(@forced_count) else link_or_links(@forced_count)}"
-  }
-
+  links = @side_words().count(@forced_count, link_or_links(@forced_count))
   "In {@relationship}, each {@side.each} always has {links}, {missed}."
 }
 
-fn UnreachableLimit.is_in_self_relationship(self) -> Bool {
-  match @cause {
-    // No cycle that's found visits a type twice, so a step from a type to itself is a whole cycle.
-    :tight_cycle(cycle) => cycle.steps.size == 1
+// Only the cause names the other side's type. A field for it would break callers' patterns.
+fn UnreachableLimit.side_words(self) -> SideWords {
+  is_self_relationship = match @cause {
+    // A step from a type to itself is always a whole cycle, so there's no need to look further.
+    :tight_cycle(cycle) => cycle.steps[0].from == cycle.steps[0].to
     :other_type_is_empty(empty) => empty.name == @side.each
     :other_side_allows_none(other) => other.each == @side.each
   }
+
+  SideWords { end: @end, role: @side.role, other_role: @other_role, is_self_relationship }
 }
 
 // Checks the explanation against the model alone, without trusting the search that found it.
