@@ -78,11 +78,24 @@ pub Side is Json, Bytes
 // A side prints as any record does, except that a role that wasn't given is left out.
 pub Side is Shown {
   fn text(self) -> Text {
-    // A list quotes its texts just as a record does.
-    name = "{[@each]}"
     role = if @role is some(given) { ", role: {given}" } else { "" }
-    "Side \{ each: {name[1..name.size - 1]}, has: {@has}{role} }"
+    "Side \{ each: {quoted(@each)}, has: {@has}{role} }"
   }
+}
+
+// Quotes a text as a printed record does. JSON's escapes aren't the same.
+fn quoted(text: Str) -> Text {
+  var escaped = ""
+  for char in text.chars {
+    match char {
+      '"' | '\\' => escaped.add("\\{char}")
+      '\n' => escaped.add("\\n")
+      '\0'..='\x1f' => escaped.add("\\x{Int(char).hex(2)}")
+      else => escaped.push_char(char)
+    }
+  }
+
+  "\"{escaped}\""
 }
 
 // Which side of a relationship is meant. A type's name can't say, since both sides may have the

@@ -85,6 +85,15 @@ test "a printed side only mentions a role if it has one" {
     == `Side { each: "Team", has: between(0, 3), role: cap/caps }`
 }
 
+data Named { each: Text }
+
+test "a side's name is quoted just as in any record" (name: Text) {
+  ascii = List.filled_by(128, code => "{Char(u8(code))}").join("")
+  for text in [name, ascii + "é\u{85}\u{2028}\u{202e}😀"] {
+    expect "{Named { each: text }}" == "Named \{ each: {quoted(text)} }"
+  }
+}
+
 test "each mistake is put into words" {
   side = Side { each: "Team", has: :between(3, 2) }
   (mistake, words): (ModelError, Str) = each(
