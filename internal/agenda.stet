@@ -12,7 +12,7 @@ pub type Rota {
   queue: Deque<Size> = Deque(),
   waiting: Set<Size> = Set(),
   pub readonly budget: Budget,
-}
+} where budget.purpose is :sizing
 
 pub fn Rota.new(space: SearchSpace, group: Size) -> Rota {
   Rota { budget: Budget(:sizing, space.network, space.members(group)) }
@@ -25,6 +25,8 @@ pub fn Rota.add(edit self, type_number: Size) {
 
 // Returns the next type to visit, or none if there's none left or the budget is spent.
 pub fn Rota.next(edit self) -> Size? {
+  claim if result is not none { old @budget.pool > 0 and @budget.pool < old @budget.pool }
+
   number = try @queue.pop_front()
   @waiting.swap_remove(number)
   if @budget.allow_visit(number) { number } else { none }

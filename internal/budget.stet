@@ -28,7 +28,7 @@ pub table Purpose | allowances: Int {
 }
 
 pub type Budget {
-  purpose: Purpose,
+  pub readonly purpose: Purpose,
   network: read Network,
   pub readonly pool: Int,
   // How many visits each type has asked for. Only a plan's searches count them.
@@ -36,6 +36,8 @@ pub type Budget {
 }
 
 pub fn Budget.new(purpose: Purpose, network: Network, members: [u32]) -> Budget {
+  claim result.purpose == purpose
+
   allowance = base_visits + sweeps * members.sum(member => visit_cost(network, member))
   Budget { purpose, network, pool: purpose.allowances * allowance }
 }
@@ -44,6 +46,8 @@ pub fn Budget.is_spent(self) -> Bool { @pool <= 0 }
 
 // Returns whether a type may have another visit, and pays for it if so.
 pub fn Budget.allow_visit(edit self, type_number: Size) -> Bool {
+  claim if result and @purpose is :sizing { old @pool > 0 and @pool < old @pool }
+
   if @purpose is :plan {
     @visits.increment(type_number)
     if @visits[type_number] <= sweeps { return true }
