@@ -50,7 +50,7 @@ None.
 - Types whose populations limit each other both ways get one contradicting cycle between them, which
   may not be the shortest. Repairing it can bring another to light.
 - Unreachable limits share a tight cycle where one that's been found will do, so a limit's cycle may not
-  be its shortest.
+  be its shortest. A new cycle takes the shortest way back from its first step.
 - A suggestion has the fewest links that its records allow, so a relationship that's optional on both
   sides gets none.
 
@@ -63,11 +63,15 @@ None.
   leaves those out. Types that have needed one multiple go straight to the next. The reason gives just
   enough limits to force the multiple, which may not be the fewest, and doesn't give them again if it
   comes back to one.
+- A `Multiple`'s `steps` lead from its type to others and back. So a relationship that's exact on both
+  sides is there once for each direction, though it's printed once.
 - A type's most records are only "not known" if the search was cut short for it, or for a type that it
   needs.
 
 ### Wording
 - Every number is printed in plain digits, with no separators.
+- A role's singular goes with a count of 1, and its plural with any other. A refusal names a side by its
+  direction, whatever its role.
 - Names and roles are printed as they were given. If one has a line break, the next line is indented
   with the reason that it's in.
 - A role only gets its direction where the other side of its self-relationship would have exactly the
