@@ -1,4 +1,4 @@
-// It takes at least so many records of a type: the steps of a plan's reasons, and their wording.
+// The steps of a plan's reasons, and how they're put into words.
 //
 // In demands/, search.stet finds what a plan's minimums force, and trail.stet keeps each step that
 // it takes. check.stet tests those steps on every call, and lemmas.stet shows what that proves.

@@ -59,6 +59,7 @@ pub proof fn forced_sizes_are_fewest(
 
   claim has_fewest_records(populations, model)
 
+  // Each arc stands for a declared step, so a rival that meets the model meets the network.
   prove every rival: Rival {
     if rival.meets_steps(model) { rival.meets_arcs(network) }
   }

@@ -21,6 +21,7 @@ proof fn demand_is_met(demands: Demands, at: Int, model: Model, bounds: [Bounds]
     prove step_is_met(step.value, rival.count_of(step.from, model), rival.count_of(step.to, model))
   }
 
+  // A multiple's limits make the rival's own records a multiple of the stride.
   if demand.basis is :multiple(multiple) {
     prove divides(multiple.stride.value(), rival.count_of(demand.name, model))
   }
